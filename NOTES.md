@@ -1,0 +1,15 @@
+# Notes
+
+## Open questions
+- **How large may a coefficient be?** The spec asks for overflow to be reported, and gives no width. Here it's 1,024 bits each for the numerator and the denominator. One product of two cubics with uneven decimal knots can already need more than 64.
+- **What's the sum of curves over different stretches?** Here it's refused, so that no part of a curve is lost unnoticed. The caller can restrict both first.
+- **What's the derivative across a jump?** Here it's refused, since a bound on it would hide an infinite slope. A separate call ignores the jumps.
+
+## Rules that must always hold
+1. At every point, a sum or a product of two curves is exactly the sum or the product of their values.
+2. Inserting a knot, raising the degree or removing the knots that no longer matter never changes a curve.
+3. A curve never leaves the bounds that I'm given for a stretch.
+4. A thinned curve is nowhere further from the original than my tolerance.
+5. Derivatives and integrals are exact.
+6. A joint is exactly as smooth as I'm told that it is.
+7. A coefficient that's too large is reported, and is never rounded or wrapped.
