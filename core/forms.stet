@@ -3,20 +3,24 @@
 // the inner loops of the package never have to reduce a fraction.
 
 import big { Integer }
+import ./fraction { exact_quotient }
 
-pub spec fn form_at(terms: [Integer], n: Int, d: Int) -> Int {
+// The values of a form's two variables, which may be of any size.
+pub spec data Pair { n: Int, d: Int }
+
+pub spec fn form_at(terms: [Integer], at: Pair) -> Int {
   if terms.size == 0 { return 0 }
   last = terms.size - 1
-  form_at(terms[..last], n, d) * d + terms[last].value() * n.power(last)
+  form_at(terms[..last], at) * at.d + terms[last].value() * at.n.power(last)
 }
 
 // Returns the form's value at n and d.
 pub fn evaluate(terms: [Integer], n: Integer, d: Integer) -> Integer {
-  claim result.value() == form_at(terms, n.value(), d.value())
+  claim result.value() == form_at(terms, Pair { n: n.value(), d: d.value() })
 
   var total = Integer.from_int(0), power = Integer.from_int(1)
   for i, term in terms {
-    invariant total.value() == form_at(terms[..i], n.value(), d.value())
+    invariant total.value() == form_at(terms[..i], Pair { n: n.value(), d: d.value() })
     invariant power.value() == n.value().power(i)
 
     total = total.mul(d).add(term.mul(power))
@@ -26,14 +30,14 @@ pub fn evaluate(terms: [Integer], n: Integer, d: Integer) -> Integer {
   total
 }
 
-pub fn zeros(size: Size) -> List<Integer> {
+fn zeros(size: Size) -> List<Integer> {
   claim result.size == size
-  claim every n: Int, d: Int { form_at(result, n, d) == 0 }
+  claim every at: Pair { form_at(result, at) == 0 }
 
   var terms = List<Integer>()
   for i in 0..size {
     invariant terms.size == i
-    invariant every n: Int, d: Int { form_at(terms, n, d) == 0 }
+    invariant every at: Pair { form_at(terms, at) == 0 }
 
     terms.push(Integer.from_int(0))
   }
@@ -42,15 +46,15 @@ pub fn zeros(size: Size) -> List<Integer> {
 }
 
 // Adds a multiple of `terms` to the highest terms of `total`.
-pub fn add_multiple(edit total: List<Integer>, terms: [Integer], factor: Integer) {
+fn add_multiple(edit total: List<Integer>, terms: [Integer], factor: Integer) {
   require terms.size <= total.size
   claim total.size == old total.size
-  claim every n: Int, d: Int {
-    form_at(total, n, d)
-      == form_at(old total, n, d)
-        + factor.value() * n.power(total.size - terms.size) * form_at(terms, n, d)
+  claim every at: Pair {
+    form_at(total, at)
+      == form_at(old total, at)
+        + factor.value() * at.n.power(total.size - terms.size) * form_at(terms, at)
   } by {
-    adding_terms_adds_forms(old total, total, terms, factor.value(), n, d)
+    adding_terms_adds_forms(old total, total, terms, factor.value(), at)
   }
 
   offset = total.size - terms.size
@@ -66,18 +70,39 @@ pub fn add_multiple(edit total: List<Integer>, terms: [Integer], factor: Integer
   }
 }
 
+// Returns a·left + b·right, for two forms of one size.
+pub fn combination(a: Integer, left: [Integer], b: Integer, right: [Integer]) -> List<Integer> {
+  require left.size == right.size
+  claim result.size == left.size
+  claim every at: Pair {
+    form_at(result, at) == a.value() * form_at(left, at) + b.value() * form_at(right, at)
+  }
+
+  var total = List<Integer>()
+  for i, term in left {
+    invariant total.size == i
+    invariant every at: Pair {
+      form_at(total, at) == a.value() * form_at(left[..i], at) + b.value() * form_at(right[..i], at)
+    }
+
+    total.push(a.mul(term).add(b.mul(right[i])))
+  }
+
+  total
+}
+
 pub fn product(left: [Integer], right: [Integer]) -> List<Integer> {
   require right.size > 0
   claim result.size == left.size + right.size - 1
-  claim every n: Int, d: Int {
-    form_at(result, n, d) == form_at(left, n, d) * form_at(right, n, d)
+  claim every at: Pair {
+    form_at(result, at) == form_at(left, at) * form_at(right, at)
   }
 
   var total = zeros(right.size - 1)
   for i, term in left {
     invariant total.size == i + right.size - 1
-    invariant every n: Int, d: Int {
-      form_at(total, n, d) == form_at(left[..i], n, d) * form_at(right, n, d)
+    invariant every at: Pair {
+      form_at(total, at) == form_at(left[..i], at) * form_at(right, at)
     }
 
     pad(edit total, total.size + 1)
@@ -88,22 +113,51 @@ pub fn product(left: [Integer], right: [Integer]) -> List<Integer> {
 }
 
 // Adds zeros as the highest terms, until there are `size` terms.
-pub fn pad(edit terms: List<Integer>, size: Int) {
+fn pad(edit terms: List<Integer>, size: Int) {
   require terms.size <= size
   claim terms.size == size
-  claim every n: Int, d: Int {
-    form_at(terms, n, d) == form_at(old terms, n, d) * d.power(size - old terms.size)
+  claim every at: Pair {
+    form_at(terms, at) == form_at(old terms, at) * at.d.power(size - old terms.size)
   }
 
   while terms.size < size {
     decreases size - terms.size
     invariant old terms.size <= terms.size <= size
-    invariant every n: Int, d: Int {
-      form_at(terms, n, d) == form_at(old terms, n, d) * d.power(terms.size - old terms.size)
+    invariant every at: Pair {
+      form_at(terms, at) == form_at(old terms, at) * at.d.power(terms.size - old terms.size)
     }
 
     terms.push(Integer.from_int(0))
   }
+}
+
+pub fn padded(take terms: List<Integer>, size: Int) -> List<Integer> {
+  require terms.size <= size
+  claim result.size == size
+  claim every at: Pair {
+    form_at(result, at) == form_at(old terms, at) * at.d.power(size - old terms.size)
+  }
+
+  pad(edit terms, size)
+  terms
+}
+
+// Divides each term by a factor that they all have.
+pub fn divided(terms: [Integer], factor: Integer) -> List<Integer> {
+  claim result.size == terms.size
+  claim every at: Pair { form_at(result, at) * factor.value() == form_at(terms, at) }
+
+  var quotients = List<Integer>()
+  for i, term in terms {
+    invariant quotients.size == i
+    invariant every at: Pair {
+      form_at(quotients, at) * factor.value() == form_at(terms[..i], at)
+    }
+
+    quotients.push(exact_quotient(term, factor))
+  }
+
+  quotients
 }
 
 proof fn adding_terms_adds_forms(
@@ -111,8 +165,7 @@ proof fn adding_terms_adds_forms(
   after: [Integer],
   terms: [Integer],
   factor: Int,
-  n: Int,
-  d: Int,
+  at: Pair,
 ) {
   require after.size == before.size, terms.size <= before.size
 
@@ -125,16 +178,15 @@ proof fn adding_terms_adds_forms(
 
   decreases before.size
 
-  claim form_at(after, n, d)
-    == form_at(before, n, d) + factor * n.power(offset) * form_at(terms, n, d)
+  claim form_at(after, at) == form_at(before, at) + factor * at.n.power(offset) * form_at(terms, at)
 
   if before.size > 0 {
     last = before.size - 1
     if terms.size > 0 {
-      adding_terms_adds_forms(before[..last], after[..last], terms[..terms.size - 1], factor, n, d)
-      power_of_sum(n, offset, terms.size - 1)
+      adding_terms_adds_forms(before[..last], after[..last], terms[..terms.size - 1], factor, at)
+      power_of_sum(at.n, offset, terms.size - 1)
     } else {
-      adding_terms_adds_forms(before[..last], after[..last], terms, factor, n, d)
+      adding_terms_adds_forms(before[..last], after[..last], terms, factor, at)
     }
   }
 }

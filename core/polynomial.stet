@@ -1,0 +1,183 @@
+// Polynomials with fractions for coefficients.
+
+import big { Integer }
+import ./forms { Pair, form_at }
+import ./fraction { Fraction, exact_quotient }
+import ./ratio { Ratio, expanding_keeps_value, same_is_transitive, sum_over_common_bottom }
+
+// The terms run from the constant upward, over one denominator. They're in lowest terms, and the
+// highest isn't zero unless it's the only one, so `==` compares polynomials.
+pub type Polynomial { pub readonly terms: List<Integer>, pub readonly denominator: Integer }
+  claim @terms.size > 0 and @denominator.value() > 0
+
+pub spec fn Polynomial.value(self, x: Ratio) -> Ratio {
+  quotient_at(@terms, @denominator.value(), x)
+}
+
+spec fn quotient_at(terms: [Integer], denominator: Int, x: Ratio) -> Ratio {
+  require denominator > 0
+
+  Ratio {
+    top: form_at(terms, Pair { n: x.top, d: x.bottom }),
+    bottom: denominator * x.bottom.power(terms.size - 1),
+  }
+}
+
+fn reduced(terms: [Integer], denominator: Integer) -> Polynomial {
+  proved require terms.size > 0, denominator.value() > 0
+  claim every x: Ratio {
+    result.value(x).same(quotient_at(terms, denominator.value(), x))
+  }
+
+  kept = terms[..significant_size(terms)]
+  var common = denominator.magnitude
+  for term in kept { common = common.gcd(term.magnitude) }
+  factor = common.to_integer()
+
+  polynomial = Polynomial {
+    terms: forms.divided(kept, factor),
+    denominator: exact_quotient(denominator, factor),
+  }
+
+  prove every x: Ratio {
+    polynomial.value(x).same(quotient_at(terms, denominator.value(), x))
+  } by {
+    power_of_sum(x.bottom, kept.size - 1, terms.size - kept.size)
+    expanding_keeps_value(
+      polynomial.value(x),
+      quotient_at(kept, denominator.value(), x),
+      factor.value(),
+    )
+    expanding_keeps_value(
+      quotient_at(kept, denominator.value(), x),
+      quotient_at(terms, denominator.value(), x),
+      x.bottom.power(terms.size - kept.size),
+    )
+    same_is_transitive(
+      polynomial.value(x),
+      quotient_at(kept, denominator.value(), x),
+      quotient_at(terms, denominator.value(), x),
+    )
+  }
+
+  polynomial
+}
+
+// Returns how many terms are left once the highest zeros are dropped.
+fn significant_size(terms: [Integer]) -> Int {
+  require terms.size > 0
+  claim 1 <= result <= terms.size
+  claim every at: Pair {
+    form_at(terms, at) == form_at(terms[..result], at) * at.d.power(terms.size - result)
+  }
+
+  var size = terms.size
+  while size > 1 and terms[size - 1].is_zero() {
+    invariant 1 <= size <= terms.size
+    invariant every at: Pair {
+      form_at(terms, at) == form_at(terms[..size], at) * at.d.power(terms.size - size)
+    }
+
+    size -= 1
+  }
+
+  size
+}
+
+pub fn Polynomial.constant(value: Fraction) -> Polynomial {
+  claim every x: Ratio { result.value(x) == value.value() }
+
+  Polynomial { terms: [value.numerator], denominator: value.denominator }
+}
+
+// Returns the polynomial with these coefficients, the constant first.
+pub fn Polynomial.new(coefficients: [Fraction]) -> Polynomial {
+  x = Polynomial {
+    terms: [Integer.from_int(0), Integer.from_int(1)],
+    denominator: Integer.from_int(1),
+  }
+
+  var total = Polynomial.constant("0")
+  for coefficient in reverse coefficients {
+    total = total.mul(x).add(Polynomial.constant(coefficient))
+  }
+
+  total
+}
+
+// A constant has degree 0, even if it's zero.
+pub fn Polynomial.degree(self) -> Size { @terms.size - 1 }
+
+pub fn Polynomial.at(self, x: Fraction) -> Fraction {
+  claim result.value().same(@value(x.value()))
+
+  proof powers_agree(x.denominator.value(), @terms.size - 1)
+  Fraction.from_integers(
+    forms.evaluate(@terms, x.numerator, x.denominator),
+    @denominator.mul(x.denominator.pow(@degree())),
+  )
+}
+
+pub fn Polynomial.add(self, other: Polynomial) -> Polynomial {
+  claim every x: Ratio { result.value(x).same(@value(x).plus(other.value(x))) }
+
+  size = max(@terms.size, other.terms.size)
+  total = forms.combination(
+    other.denominator,
+    forms.padded(@terms, size),
+    @denominator,
+    forms.padded(other.terms, size),
+  )
+
+  denominator = @denominator.mul(other.denominator)
+  sum = reduced(total, denominator)
+
+  prove every x: Ratio { sum.value(x).same(@value(x).plus(other.value(x))) } by {
+    power_of_sum(x.bottom, @terms.size - 1, size - @terms.size)
+    power_of_sum(x.bottom, other.terms.size - 1, size - other.terms.size)
+    sum_over_common_bottom(
+      @value(x),
+      other.value(x),
+      quotient_at(total, denominator.value(), x),
+      other.denominator.value() * x.bottom.power(size - @terms.size),
+      @denominator.value() * x.bottom.power(size - other.terms.size),
+    )
+    same_is_transitive(
+      sum.value(x),
+      quotient_at(total, denominator.value(), x),
+      @value(x).plus(other.value(x)),
+    )
+  }
+
+  sum
+}
+
+pub fn Polynomial.negated(self) -> Polynomial {
+  claim every x: Ratio { result.value(x) == @value(x).negated() }
+
+  Polynomial { terms: forms.divided(@terms, Integer.from_int(-1)), denominator: @denominator }
+}
+
+pub fn Polynomial.sub(self, other: Polynomial) -> Polynomial {
+  claim every x: Ratio { result.value(x).same(@value(x).minus(other.value(x))) }
+
+  @add(other.negated())
+}
+
+pub fn Polynomial.mul(self, other: Polynomial) -> Polynomial {
+  claim every x: Ratio { result.value(x).same(@value(x).times(other.value(x))) }
+
+  terms = forms.product(@terms, other.terms)
+  denominator = @denominator.mul(other.denominator)
+  prove every x: Ratio {
+    quotient_at(terms, denominator.value(), x) == @value(x).times(other.value(x))
+  } by {
+    power_of_sum(x.bottom, @terms.size - 1, other.terms.size - 1)
+  }
+
+  reduced(terms, denominator)
+}
+
+proof fn powers_agree(base: Int, exponent: Int) {
+  claim big.power(base, exponent) == base.power(exponent)
+}
