@@ -1,3 +1,71 @@
 // Piecewise polynomial curves in B-spline form, with exact fractions for coefficients.
+//
+// A curve is a value, and no method changes it. Its domain includes both ends. Where it jumps, its
+// value is the one after the jump.
 
 pub module
+
+import ./core/bspline { BSpline }
+import ./core/fraction
+import ./core/piecewise { Piecewise }
+import ./core/problem
+import ./core/ratio
+
+pub type Fraction = fraction.Fraction
+pub type Problem = problem.Problem
+pub type Count = problem.Count
+pub type Ratio = ratio.Ratio  // Only claims use this.
+
+// A call fails with :overflow if the curve that it would return has a coefficient whose numerator
+// or denominator needs more bits than this. Other numbers, such as values and bounds, have no
+// limit.
+pub const max_coefficient_bits = problem.max_coefficient_bits
+
+// Both fields describe the same curve. `form` is what callers give and see, and `curve` is what's
+// evaluated and combined. It's always merged, so it has a piece for each real joint.
+pub type Spline { form: BSpline, curve: Piecewise }
+
+// The exact value that claims speak of, and that `at` returns.
+pub spec fn Spline.value(self, x: Ratio) -> Ratio { @curve.value(x) }
+
+// Makes a curve from its B-spline form, which has coefficients.size + degree + 1 knots, in order.
+// Its domain is from knots[degree] to knots[coefficients.size]. So to have it span all the knots,
+// repeat the first and the last degree + 1 times.
+pub fn Spline.new(degree: Size, knots: [Fraction], coefficients: [Fraction]) -> Spline
+    fails Problem {
+  form = BSpline { degree, knots, coefficients }
+  form.check()
+  assemble(form, form.piecewise().merged())
+}
+
+// Every Spline is made here, so that none has a coefficient that's too large.
+fn assemble(take form: BSpline, take curve: Piecewise) -> Spline fails Problem {
+  for index, coefficient in form.coefficients {
+    if coefficient.bit_length() > max_coefficient_bits { fail :overflow(index) }
+  }
+
+  Spline { form, curve }
+}
+
+pub fn Spline.degree(self) -> Size { @form.degree }
+
+pub fn Spline.knots(self) -> [Fraction] { @form.knots }
+
+pub fn Spline.coefficients(self) -> [Fraction] { @form.coefficients }
+
+pub fn Spline.start(self) -> Fraction { @curve.start() }
+
+pub fn Spline.end(self) -> Fraction { @curve.end }
+
+// Returns the curve's exact value at x.
+pub fn Spline.at(self, x: Fraction) -> Fraction fails Problem {
+  claim succeeds == x.value().is_between(@start().value(), @end().value())
+  claim if succeeds { result.value().same(@value(x.value())) }
+
+  @check_covers(x)
+  @curve.at(x)
+}
+
+fn Spline.check_covers(self, x: Fraction) fails Problem {
+  if not @curve.covers(x) { fail :outside_domain(x) }
+}

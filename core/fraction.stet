@@ -109,6 +109,11 @@ pub fn Fraction.abs(self) -> Fraction {
   if @is_negative() { @negated() } else { self }
 }
 
+// Returns how many bits the numerator or the denominator has, whichever has more.
+pub fn Fraction.bit_length(self) -> Int {
+  max(@numerator.magnitude.bit_length(), @denominator.magnitude.bit_length())
+}
+
 // Returns the nearest float, or none if the fraction is too large for one.
 pub fn Fraction.to_float(self) -> F64? { @numerator.divide_to_float(@denominator) }
 

@@ -92,17 +92,23 @@ pub fn Polynomial.constant(value: Fraction) -> Polynomial {
 
 // Returns the polynomial with these coefficients, the constant first.
 pub fn Polynomial.new(coefficients: [Fraction]) -> Polynomial {
-  x = Polynomial {
-    terms: [Integer.from_int(0), Integer.from_int(1)],
-    denominator: Integer.from_int(1),
-  }
-
+  x = Polynomial.ramp("0", "1")
   var total = Polynomial.constant("0")
   for coefficient in reverse coefficients {
     total = total.mul(x).add(Polynomial.constant(coefficient))
   }
 
   total
+}
+
+// Returns the line that's 0 at `from` and 1 at `to`.
+pub fn Polynomial.ramp(from: Fraction, to: Fraction) -> Polynomial {
+  require from.is_below(to)
+
+  reduced(
+    [from.numerator.mul(to.denominator).neg(), from.denominator.mul(to.denominator)],
+    to.numerator.mul(from.denominator).sub(from.numerator.mul(to.denominator)),
+  )
 }
 
 // A constant has degree 0, even if it's zero.

@@ -7,6 +7,10 @@ pub spec fn Ratio.same(self, other: Ratio) -> Bool { @top * other.bottom == othe
 
 pub spec fn Ratio.at_most(self, other: Ratio) -> Bool { @top * other.bottom <= other.top * @bottom }
 
+pub spec fn Ratio.is_between(self, low: Ratio, high: Ratio) -> Bool {
+  low.at_most(self) and @at_most(high)
+}
+
 pub spec fn Ratio.negated(self) -> Ratio { Ratio { top: -@top, bottom: @bottom } }
 
 pub spec fn Ratio.plus(self, other: Ratio) -> Ratio {

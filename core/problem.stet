@@ -1,0 +1,29 @@
+// Why a call was refused.
+
+import ./fraction { Fraction }
+
+// The most bits that a coefficient's numerator or denominator may have, which is about 308 digits.
+pub const max_coefficient_bits = 1024
+
+pub type Problem =
+  | overflow(Int)  // This holds the coefficient's index.
+  | wrong_count(Count)
+  | out_of_order(Fraction)
+  | repeated_too_often(Fraction)
+  | empty_domain
+  | outside_domain(Fraction)
+
+pub data Count { expected: Int, found: Int }
+
+pub Problem is Shown {
+  fn text(self) -> Text {
+    match self {
+      :overflow(index) => "coefficient {index} needs more than {max_coefficient_bits} bits"
+      :wrong_count(count) => "expected {count.expected} knots, but found {count.found}"
+      :out_of_order(x) => "{x} is out of order"
+      :repeated_too_often(x) => "the knot at {x} is repeated more than degree + 1 times"
+      :empty_domain => "a curve has to start before it ends"
+      :outside_domain(x) => "{x} is outside the curve's domain"
+    }
+  }
+}

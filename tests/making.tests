@@ -1,0 +1,47 @@
+import big { Integer }
+import splines { Count, Fraction, Spline, max_coefficient_bits }
+import ./model { Sketch }
+
+test "a curve has the values that its B-splines give it" (sketch: Sketch) {
+  spline = sketch.spline()
+  expect spline.start() == "-1" and spline.end() == "2"
+  for x in model.samples(4) { expect spline.at(x) == model.value(spline, x) }
+}
+
+test "the uniform cubic B-spline has its textbook values" {
+  knots = List.filled_by(11, i => Fraction.whole(i - 3))
+  bell = Spline.new(3, knots, ["0", "0", "0", "1", "0", "0", "0"])
+  expect bell.at("1") == "1/6" and bell.at("1.5") == "23/48" and bell.at("2") == "2/3"
+  expect bell.at("4") == "0"
+}
+
+test "a curve has no value outside its domain" {
+  line = Spline.new(1, ["0", "0", "1", "1"], ["0", "1"])
+  expect line.at("-0.001") fails :outside_domain(_)
+  expect line.at("1.001") fails :outside_domain(_)
+}
+
+test "a form that isn't a B-spline is refused" {
+  expect Spline.new(1, ["0", "0", "1"], ["0", "1"]) fails :wrong_count(Count {
+    expected: 4,
+    found: 3,
+  })
+
+  expect Spline.new(1, ["0", "2", "1", "3"], ["0", "1"]) fails :out_of_order(_)
+  expect Spline.new(0, ["0", "1", "1", "2"], ["0", "1", "2"]) fails :repeated_too_often(_)
+  expect Spline.new(1, ["0", "0", "1", "1", "1"], ["0", "1", "2"]) fails :repeated_too_often(_)
+  expect Spline.new(1, ["0", "1", "1", "2"], ["0", "1"]) fails :empty_domain
+  expect Spline.new(2, ["0", "1", "2", "3"], ["1"]) fails :empty_domain
+  expect Spline.new(0, ["0"], []) fails :empty_domain
+  expect Spline.new(Size.max_items(), [], []) fails :wrong_count(_)
+}
+
+test "a coefficient may have as many bits as the limit, above and below, and no more" {
+  too_large =
+    Fraction.from_integers(Integer.from_int(1).shl(max_coefficient_bits), Integer.from_int(1))
+  largest = too_large.sub("1")
+  knots: List<Fraction> = ["0", "1", "2"]
+  expect Spline.new(0, knots, [largest.negated(), Fraction.whole(1).div(largest)]) succeeds
+  expect Spline.new(0, knots, [largest, too_large]) fails :overflow(1)
+  expect Spline.new(0, knots, [Fraction.whole(1).div(too_large), largest]) fails :overflow(0)
+}
