@@ -12,6 +12,7 @@ import ./core/problem
 import ./core/ratio
 
 pub type Fraction = fraction.Fraction
+pub type Joint = piecewise.Joint
 pub type Problem = problem.Problem
 pub type Count = problem.Count
 pub type Ratio = ratio.Ratio  // Only claims use this.
@@ -65,6 +66,11 @@ pub fn Spline.at(self, x: Fraction) -> Fraction fails Problem {
   @check_covers(x)
   @curve.at(x)
 }
+
+// Lists the points where the curve changes from one polynomial to another, in order, and how smooth
+// it really is there. That may be smoother than its knots promise, and a knot that doesn't matter
+// isn't listed.
+pub fn Spline.joints(self) -> List<Joint> { @curve.joints() }
 
 fn Spline.check_covers(self, x: Fraction) fails Problem {
   if not @curve.covers(x) { fail :outside_domain(x) }

@@ -12,6 +12,10 @@ pub type Piecewise { pub readonly pieces: List<Piece>, pub readonly end: Fractio
   claim @pieces.size > 0 and in_order(@pieces)
   claim not @end.value().at_most(@pieces[@pieces.size - 1].start.value())
 
+// A point where one polynomial gives way to another. `smoothness` is the highest derivative that's
+// continuous there: -1 at a jump, 0 at a corner, 1 if the slope carries on too, and so on.
+pub data Joint { at: Fraction, smoothness: Int }
+
 pub spec fn Piecewise.value(self, x: Ratio) -> Ratio { value_of(@pieces, x) }
 
 // The value of the last piece that has started by x, or of the first if none has.
@@ -105,6 +109,15 @@ pub fn Piecewise.at(self, x: Fraction) -> Fraction {
   index = @index_at(x)
   proof value_is_of_piece(@pieces, index, x.value())
   @pieces[index].polynomial.at(x)
+}
+
+// The curve has to be merged.
+pub fn Piecewise.joints(self) -> List<Joint> {
+  List.filled_by(@pieces.size - 1, i => {
+    after = @pieces[i + 1]
+    change = after.polynomial.sub(@pieces[i].polynomial)
+    Joint { at: after.start, smoothness: change.root_multiplicity(after.start) - 1 }
+  })
 }
 
 proof fn value_is_of_piece(pieces: [Piece], index: Int, x: Ratio) {

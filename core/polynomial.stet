@@ -30,7 +30,7 @@ fn reduced(terms: [Integer], denominator: Integer) -> Polynomial {
   }
 
   kept = terms[..significant_size(terms)]
-  var common = denominator.magnitude
+  var common = copy denominator.magnitude
   for term in kept { common = common.gcd(term.magnitude) }
   factor = common.to_integer()
 
@@ -182,6 +182,23 @@ pub fn Polynomial.mul(self, other: Polynomial) -> Polynomial {
   }
 
   reduced(terms, denominator)
+}
+
+pub fn Polynomial.derivative(self) -> Polynomial {
+  if @degree() == 0 { return Polynomial.constant("0") }
+  reduced(List.filled_by(@degree(), i => @terms[i + 1].mul_int(i + 1)), @denominator)
+}
+
+// Returns how many times x is a root: 0 if the value there isn't zero, 1 if the value is but the
+// slope isn't, and so on. The polynomial mustn't be zero.
+pub fn Polynomial.root_multiplicity(self, x: Fraction) -> Int {
+  var derivative = self
+  for order in 0..=@degree() {
+    if not forms.evaluate(derivative.terms, x.numerator, x.denominator).is_zero() { return order }
+    derivative = derivative.derivative()
+  }
+
+  panic("only zero has more roots than its degree")
 }
 
 proof fn powers_agree(base: Int, exponent: Int) {

@@ -1,7 +1,7 @@
 // Generated curves, and the textbook definition of a B-spline to judge them by. It shares only
 // Fraction with the package.
 
-import splines { Fraction, Spline }
+import splines { Fraction, Joint, Spline }
 
 type Degree = Int where 0 <= it <= 3
 type Repeats = Int where 0 <= it <= 4
@@ -94,4 +94,19 @@ fn basis(knots: [Fraction], order: Int, x: Fraction, from_left: Bool) -> Fractio
   }
 
   total
+}
+
+// Finds the joints by comparing the derivatives on both sides of each break.
+pub fn joints(spline: Spline) -> List<Joint> {
+  var found = List<Joint>()
+  for at in breaks()[1..4] {
+    for order in 0..=spline.degree() {
+      if derivative(spline, order, at, true) != derivative(spline, order, at, false) {
+        found.push(Joint { at, smoothness: order - 1 })
+        break
+      }
+    }
+  }
+
+  found
 }
