@@ -26,8 +26,19 @@ pub const max_coefficient_bits = problem.max_coefficient_bits
 // evaluated and combined. It's always merged, so it has a piece for each real joint.
 pub type Spline { form: BSpline, curve: Piecewise }
 
+// `==` compares degrees, knots and coefficients. To ignore those, use `is_same_curve`.
+pub Spline is Equal
+
 // The exact value that claims speak of, and that `at` returns.
 pub spec fn Spline.value(self, x: Ratio) -> Ratio { @curve.value(x) }
+
+pub spec fn Spline.has_domain_of(self, other: Spline) -> Bool {
+  @curve.pieces[0].start == other.curve.pieces[0].start and @curve.end == other.curve.end
+}
+
+pub spec fn Spline.is_unchanged_from(self, other: Spline) -> Bool {
+  @has_domain_of(other) and every x: Ratio { @value(x) == other.value(x) }
+}
 
 // Makes a curve from its B-spline form, which has coefficients.size + degree + 1 knots, in order.
 // Its domain is from knots[degree] to knots[coefficients.size]. So to have it span all the knots,
@@ -71,6 +82,36 @@ pub fn Spline.at(self, x: Fraction) -> Fraction fails Problem {
 // it really is there. That may be smoother than its knots promise, and a knot that doesn't matter
 // isn't listed.
 pub fn Spline.joints(self) -> List<Joint> { @curve.joints() }
+
+// Says whether two curves have the same domain and values, whatever their knots and degrees.
+pub fn Spline.is_same_curve(self, other: Spline) -> Bool { @curve == other.curve }
+
+// Returns the same curve with a knot added at each point. They can be in any order, and can repeat.
+pub fn Spline.with_knots(self, points: [Fraction]) -> Spline fails Problem {
+  claim if succeeds { result.is_unchanged_from(self) }
+
+  for point in points { @check_covers(point) }
+  var knots = @form.knots + points
+  knots.sort_with((a, b) => a.is_below(b))
+  bspline.check_repeats(@degree(), knots)
+  assemble(BSpline.on_knots(@curve, @degree(), knots), @curve)
+}
+
+// Returns the same curve in this degree, with no more knots than it then needs.
+pub fn Spline.with_degree(self, degree: Size) -> Spline fails Problem {
+  claim if succeeds { result.is_unchanged_from(self) and result.degree() == degree }
+
+  if degree < @curve.degree() { fail :degree_too_low(@curve.degree()) }
+  assemble(BSpline.simplest(@curve, degree), @curve)
+}
+
+// Returns the same curve in its lowest degree, without the knots that don't matter. The curves that
+// arithmetic and calculus return are already in this form.
+pub fn Spline.simplified(self) -> Spline fails Problem {
+  claim if succeeds { result.is_unchanged_from(self) }
+
+  @with_degree(@curve.degree())
+}
 
 fn Spline.check_covers(self, x: Fraction) fails Problem {
   if not @curve.covers(x) { fail :outside_domain(x) }

@@ -9,6 +9,24 @@ import ./problem { Count, Problem }
 // from i - degree to i. The curve is defined from knots[degree] to knots[coefficients.size].
 pub data BSpline { degree: Size, knots: List<Fraction>, coefficients: List<Fraction> }
 
+// Returns the form of a merged curve that has the fewest knots for this degree.
+pub fn BSpline.simplest(curve: Piecewise, degree: Size) -> BSpline {
+  var knots = List.filled(degree + 1, curve.start())
+  for joint in curve.joints() { knots.grow_by(degree - joint.smoothness, joint.at) }
+  knots.grow_by(degree + 1, curve.end)
+  BSpline.on_knots(curve, degree, knots)
+}
+
+// Returns a curve's form on knots that allow for all of its joints. A coefficient is the blossom,
+// at its inner knots, of any piece that it acts on.
+pub fn BSpline.on_knots(curve: Piecewise, degree: Size, take knots: List<Fraction>) -> BSpline {
+  coefficients = List.filled_by(knots.size - degree - 1, i => {
+    curve.pieces[curve.index_at(knots[i])].polynomial.blossom(knots[i + 1..i + degree + 1])
+  })
+
+  BSpline { degree, knots, coefficients }
+}
+
 pub fn BSpline.check(self) fails Problem {
   expected = @coefficients.size + @degree + 1
   if @knots.size != expected { fail :wrong_count(Count { expected, found: @knots.size }) }
@@ -17,10 +35,13 @@ pub fn BSpline.check(self) fails Problem {
   }
 
   if @end().is_at_most(@knots[@degree]) { fail :empty_domain }
+  check_repeats(@degree, @knots)
+}
 
-  // Such a knot would leave a coefficient with no effect on the curve.
-  for i in 0..@coefficients.size {
-    if @knots[i] == @knots[i + @degree + 1] { fail :repeated_too_often(@knots[i]) }
+// A knot that's repeated more often would leave a coefficient with no effect on the curve.
+pub fn check_repeats(degree: Size, knots: [Fraction]) fails Problem {
+  for i in degree + 1..knots.size {
+    if knots[i] == knots[i - degree - 1] { fail :repeated_too_often(knots[i]) }
   }
 }
 

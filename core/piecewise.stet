@@ -76,6 +76,12 @@ pub fn Piecewise.has_domain_of(self, other: Piecewise) -> Bool {
 
 pub fn Piecewise.start(self) -> Fraction { @pieces[0].start }
 
+pub fn Piecewise.degree(self) -> Size {
+  var degree = 0
+  for piece in @pieces { degree = max(degree, piece.polynomial.degree()) }
+  degree
+}
+
 pub fn Piecewise.covers(self, x: Fraction) -> Bool { @start().is_at_most(x) and x.is_at_most(@end) }
 
 // Returns the index of the piece that holds at x, or of the nearest one if x is outside the curve.

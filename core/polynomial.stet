@@ -201,6 +201,26 @@ pub fn Polynomial.root_multiplicity(self, x: Fraction) -> Int {
   panic("only zero has more roots than its degree")
 }
 
+// Returns the polar form at these points. That's the one function which is symmetric, is linear in
+// each point, and equals the polynomial when the points coincide.
+pub fn Polynomial.blossom(self, points: [Fraction]) -> Fraction {
+  require points.size >= @degree()
+
+  var terms = forms.padded(@terms, points.size + 1), denominator = @denominator
+  for point in points {
+    degree = terms.size - 1
+    for i in 0..degree {
+      lower = terms[i].mul(point.denominator).mul_int(degree - i)
+      terms[i] = lower.add(terms[i + 1].mul(point.numerator).mul_int(i + 1))
+    }
+
+    terms.truncate(degree)
+    denominator = denominator.mul(point.denominator).mul_int(degree)
+  }
+
+  Fraction.from_integers(terms[0], denominator)
+}
+
 proof fn powers_agree(base: Int, exponent: Int) {
   claim big.power(base, exponent) == base.power(exponent)
 }

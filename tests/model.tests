@@ -110,3 +110,17 @@ pub fn joints(spline: Spline) -> List<Joint> {
 
   found
 }
+
+// Checks that a spline's knots and coefficients describe the curve that it evaluates to, and that
+// `Spline.new` accepts them.
+pub fn is_consistent(spline: Spline) -> Bool {
+  Spline.new(spline.degree(), spline.knots(), spline.coefficients()) == spline
+}
+
+// Checks that no knot is repeated more often than its joint needs, and that the degree is needed.
+pub fn is_simplest(spline: Spline) -> Bool {
+  degree = spline.degree()
+  needed = joints(spline).sum(joint => degree - joint.smoothness)
+  spline.knots().size == needed + 2 * (degree + 1)
+    and (degree == 0 or breaks()[..4].any(x => not derivative(spline, degree, x, false).is_zero()))
+}

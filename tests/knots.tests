@@ -1,0 +1,64 @@
+import splines { Fraction, Spline }
+import ./model { Place, Sketch }
+
+type Places = List<Place> where it.size <= 4
+type Raise = Int where 0 <= it <= 2
+
+fn arch() -> Spline {
+  Spline.new(2, ["0", "0", "0", "1", "1", "1"], ["0", "1", "0"])
+}
+
+test "inserting knots never changes a curve" (sketch: Sketch, places: Places) {
+  spline = sketch.spline()
+  points = places.map(model.point)
+  var knots = spline.knots() + points
+  knots.sort_by(knot => knot.to_float() else panic("the knots are small"))
+  if knots.any(knot => knots.count(other => other == knot) > spline.degree() + 1) {
+    expect spline.with_knots(points) fails :repeated_too_often(_)
+    return
+  }
+
+  finer = spline.with_knots(points)
+  expect finer.knots() == knots and finer.degree() == spline.degree()
+  expect model.is_consistent(finer) and finer.is_same_curve(spline)
+  for x in model.samples(4) { expect model.value(finer, x) == model.value(spline, x) }
+  expect finer.simplified() == spline.simplified()
+}
+
+test "a knot in the middle of an arch cuts its corner" {
+  expect arch().with_knots(["1/2"]).coefficients() == ["0", "1/2", "1/2", "0"]
+}
+
+test "a knot outside the domain is refused" {
+  expect arch().with_knots(["1/2", "2"]) fails :outside_domain(_)
+}
+
+test "a knot whose coefficients would be too large is an overflow" {
+  close = Fraction.parse("0." + "7".repeat(400)) else panic("it's a decimal")
+  expect arch().with_knots([close]) fails :overflow(1)
+}
+
+test "raising the degree never changes a curve" (sketch: Sketch, raise: Raise) {
+  spline = sketch.spline()
+  raised = spline.with_degree(spline.degree() + raise)
+  expect raised.degree() == spline.degree() + raise and model.is_consistent(raised)
+  for x in model.samples(6) { expect model.value(raised, x) == model.value(spline, x) }
+  expect raised.simplified() == spline.simplified()
+}
+
+test "a degree that can't hold the curve is refused" {
+  expect arch().with_degree(1) fails :degree_too_low(2)
+  expect arch().with_degree(5).with_degree(2) == arch()
+}
+
+test "simplifying keeps the curve, and only the knots that matter" (sketch: Sketch) {
+  spline = sketch.spline()
+  simple = spline.simplified()
+  expect model.is_simplest(simple) and model.is_consistent(simple)
+  for x in model.samples(4) { expect model.value(simple, x) == model.value(spline, x) }
+}
+
+test "curves differ if their values or their domains do" {
+  expect not arch().is_same_curve(Spline.new(2, arch().knots(), ["0", "2", "0"]))
+  expect not Spline.new(0, ["0", "1"], ["5"]).is_same_curve(Spline.new(0, ["0", "2"], ["5"]))
+}
