@@ -7,7 +7,7 @@ pub module
 
 import ./core/bspline { BSpline }
 import ./core/fraction
-import ./core/piecewise { Piecewise }
+import ./core/piecewise { Operation, Piecewise }
 import ./core/problem
 import ./core/ratio
 
@@ -57,6 +57,12 @@ fn assemble(take form: BSpline, take curve: Piecewise) -> Spline fails Problem {
   }
 
   Spline { form, curve }
+}
+
+// Returns the simplest spline for a curve.
+fn from_curve(curve: Piecewise) -> Spline fails Problem {
+  merged = curve.merged()
+  assemble(BSpline.simplest(merged, merged.degree()), merged)
 }
 
 pub fn Spline.degree(self) -> Size { @form.degree }
@@ -111,6 +117,78 @@ pub fn Spline.simplified(self) -> Spline fails Problem {
   claim if succeeds { result.is_unchanged_from(self) }
 
   @with_degree(@curve.degree())
+}
+
+// Returns the pointwise sum. The two curves may have any knots and degrees, but need the same
+// domain.
+pub fn Spline.add(self, other: Spline) -> Spline fails Problem {
+  claim if @has_domain_of(other) {
+    succeeds or fails :overflow(_)
+  } else {
+    fails :different_domains
+  }
+
+  claim if succeeds { result.has_domain_of(self) }
+  claim if succeeds {
+    every x: Ratio { result.value(x).same(@value(x).plus(other.value(x))) }
+  }
+
+  @combined(:add, other)
+}
+
+// Returns the pointwise difference of two curves that have the same domain.
+pub fn Spline.sub(self, other: Spline) -> Spline fails Problem {
+  claim if @has_domain_of(other) {
+    succeeds or fails :overflow(_)
+  } else {
+    fails :different_domains
+  }
+
+  claim if succeeds { result.has_domain_of(self) }
+  claim if succeeds {
+    every x: Ratio { result.value(x).same(@value(x).minus(other.value(x))) }
+  }
+
+  @combined(:sub, other)
+}
+
+// Returns the pointwise product of two curves that have the same domain. Their degrees add up.
+pub fn Spline.mul(self, other: Spline) -> Spline fails Problem {
+  claim if @has_domain_of(other) {
+    succeeds or fails :overflow(_)
+  } else {
+    fails :different_domains
+  }
+
+  claim if succeeds { result.has_domain_of(self) }
+  claim if succeeds {
+    every x: Ratio { result.value(x).same(@value(x).times(other.value(x))) }
+  }
+
+  @combined(:mul, other)
+}
+
+// Returns the curve with each value multiplied by `factor`.
+pub fn Spline.scaled(self, factor: Fraction) -> Spline fails Problem {
+  claim if succeeds {
+    every x: Ratio { result.value(x).same(@value(x).times(factor.value())) }
+  }
+
+  from_curve(@curve.combined(:mul, @curve.constant(factor)))
+}
+
+// Returns the curve with `amount` added to each value.
+pub fn Spline.offset(self, amount: Fraction) -> Spline fails Problem {
+  claim if succeeds {
+    every x: Ratio { result.value(x).same(@value(x).plus(amount.value())) }
+  }
+
+  from_curve(@curve.combined(:add, @curve.constant(amount)))
+}
+
+fn Spline.combined(self, operation: Operation, other: Spline) -> Spline fails Problem {
+  if not @curve.has_domain_of(other.curve) { fail :different_domains }
+  from_curve(@curve.combined(operation, other.curve))
 }
 
 fn Spline.check_covers(self, x: Fraction) fails Problem {

@@ -11,6 +11,7 @@ pub type Problem =
   | out_of_order(Fraction)
   | repeated_too_often(Fraction)
   | degree_too_low(Size)  // This holds the lowest degree that the curve can have.
+  | different_domains
   | empty_domain
   | outside_domain(Fraction)
 
@@ -24,6 +25,7 @@ pub Problem is Shown {
       :out_of_order(x) => "{x} is out of order"
       :repeated_too_often(x) => "the knot at {x} is repeated more than degree + 1 times"
       :degree_too_low(needed) => "the curve needs a degree of at least {needed}"
+      :different_domains => "the curves have different domains"
       :empty_domain => "a curve has to start before it ends"
       :outside_domain(x) => "{x} is outside the curve's domain"
     }

@@ -5,7 +5,10 @@ pub spec data Ratio { top: Int, bottom: Int } where bottom > 0
 
 pub spec fn Ratio.same(self, other: Ratio) -> Bool { @top * other.bottom == other.top * @bottom }
 
-pub spec fn Ratio.at_most(self, other: Ratio) -> Bool { @top * other.bottom <= other.top * @bottom }
+pub spec fn Ratio.at_most(self, other: Ratio) -> Bool {
+  opaque
+  @top * other.bottom <= other.top * @bottom
+}
 
 pub spec fn Ratio.is_between(self, low: Ratio, high: Ratio) -> Bool {
   low.at_most(self) and @at_most(high)
@@ -33,6 +36,8 @@ pub proof fn same_is_transitive(a: Ratio, b: Ratio, c: Ratio) {
 
 pub proof fn at_most_is_transitive(a: Ratio, b: Ratio, c: Ratio) {
   require a.at_most(b), b.at_most(c)
+
+  about a.at_most(b), b.at_most(c)
   claim a.at_most(c)
 
   mul_monotonic(a.top * b.bottom, b.top * a.bottom, c.bottom)
@@ -52,4 +57,9 @@ pub proof fn sum_over_common_bottom(a: Ratio, b: Ratio, sum: Ratio, a_factor: In
 
   multiply_both_sides(sum.bottom, a.bottom * a_factor, a.top * b.bottom)
   multiply_both_sides(sum.bottom, b.bottom * b_factor, b.top * a.bottom)
+}
+
+pub proof fn at_most_is_total(a: Ratio, b: Ratio) {
+  about a.at_most(b)
+  claim a.at_most(b) or b.at_most(a)
 }
