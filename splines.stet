@@ -7,7 +7,8 @@ pub module
 
 import ./core/bspline { BSpline }
 import ./core/fraction
-import ./core/piecewise { Operation, Piecewise }
+import ./core/piecewise { Operation, Piece, Piecewise }
+import ./core/polynomial { Polynomial }
 import ./core/problem
 import ./core/ratio
 
@@ -48,6 +49,33 @@ pub fn Spline.new(degree: Size, knots: [Fraction], coefficients: [Fraction]) -> 
   form = BSpline { degree, knots, coefficients }
   form.check()
   assemble(form, form.piecewise().merged())
+}
+
+// Makes a curve of straight lines through (x, y) points, which are in order of x. Two points with
+// the same x make a jump.
+pub fn Spline.polyline(points: [(Fraction, Fraction)]) -> Spline fails Problem {
+  [(start, _), .., (end, _)] = points else fail :empty_domain
+  var knots = [start].list()
+  for (x, _) in points { knots.push(x) }
+  knots.push(end)
+  Spline.new(1, knots, points.map(((_, y)) => y))
+}
+
+// Makes a curve from a polynomial for each stretch between two breaks, which have to rise. Each is
+// given by its coefficients for the powers of x - its first break, the constant first.
+pub fn Spline.from_pieces(breaks: [Fraction], polynomials: [List<Fraction>]) -> Spline
+    fails Problem {
+  expected = polynomials.size + 1
+  if breaks.size != expected { fail :wrong_count(Count { expected, found: breaks.size }) }
+  if polynomials.is_empty() { fail :empty_domain }
+
+  var pieces = List<Piece>()
+  for i, coefficients in polynomials {
+    if breaks[i + 1].is_at_most(breaks[i]) { fail :out_of_order(breaks[i + 1]) }
+    pieces.push(Piece { start: breaks[i], polynomial: Polynomial.new(coefficients, breaks[i]) })
+  }
+
+  from_curve(Piecewise.new(pieces, breaks[polynomials.size]))
 }
 
 // Every Spline is made here, so that none has a coefficient that's too large.
@@ -117,6 +145,15 @@ pub fn Spline.simplified(self) -> Spline fails Problem {
   claim if succeeds { result.is_unchanged_from(self) }
 
   @with_degree(@curve.degree())
+}
+
+// Returns the part of the curve from `from` to `to`. If the curve jumps at `to`, the part ends with
+// the value before the jump.
+pub fn Spline.restricted(self, from: Fraction, to: Fraction) -> Spline fails Problem {
+  @check_covers(from)
+  @check_covers(to)
+  if to.is_at_most(from) { fail :empty_domain }
+  from_curve(@curve.restricted(from, to))
 }
 
 // Returns the pointwise sum. The two curves may have any knots and degrees, but need the same

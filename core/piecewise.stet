@@ -126,6 +126,15 @@ pub fn Piecewise.at(self, x: Fraction) -> Fraction {
   @pieces[index].polynomial.at(x)
 }
 
+// Returns the part from `from` to `to`, which have to be in the domain and in order. A piece that
+// starts at `to` is left out.
+pub fn Piecewise.restricted(self, from: Fraction, to: Fraction) -> Piecewise {
+  var pieces = copy @pieces[@index_at(from)..@index_at(to) + 1]
+  pieces[0].start = from
+  pieces.retain(piece => piece.start != to)
+  Piecewise.new(pieces, to)
+}
+
 // The curve has to be merged.
 pub fn Piecewise.joints(self) -> List<Joint> {
   List.filled_by(@pieces.size - 1, i => {

@@ -90,9 +90,9 @@ pub fn Polynomial.constant(value: Fraction) -> Polynomial {
   Polynomial { terms: [value.numerator], denominator: value.denominator }
 }
 
-// Returns the polynomial with these coefficients, the constant first.
-pub fn Polynomial.new(coefficients: [Fraction]) -> Polynomial {
-  x = Polynomial.ramp("0", "1")
+// Returns the polynomial with these coefficients for the powers of x - origin, the constant first.
+pub fn Polynomial.new(coefficients: [Fraction], origin: Fraction = "0") -> Polynomial {
+  x = Polynomial.ramp(origin, origin.add("1"))
   var total = Polynomial.constant("0")
   for coefficient in reverse coefficients {
     total = total.mul(x).add(Polynomial.constant(coefficient))

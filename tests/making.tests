@@ -1,6 +1,6 @@
 import big { Integer }
 import splines { Count, Fraction, Spline, max_coefficient_bits }
-import ./model { Sketch }
+import ./model { Place, Sketch }
 
 test "a curve has the values that its B-splines give it" (sketch: Sketch) {
   spline = sketch.spline()
@@ -44,4 +44,51 @@ test "a coefficient may have as many bits as the limit, above and below, and no 
   expect Spline.new(0, knots, [largest.negated(), Fraction.whole(1).div(largest)]) succeeds
   expect Spline.new(0, knots, [largest, too_large]) fails :overflow(1)
   expect Spline.new(0, knots, [Fraction.whole(1).div(too_large), largest]) fails :overflow(0)
+}
+
+test "a polyline goes through its points, and jumps where two share an x" {
+  spline = Spline.polyline([("0", "1"), ("2", "2"), ("2", "5"), ("3", "4")])
+  expect spline.at("0") == "1" and spline.at("1") == "1.5"
+  expect spline.at("2") == "5" and spline.at("3") == "4"
+}
+
+test "a polyline needs two points or more, in order" {
+  expect Spline.polyline([]) fails :empty_domain
+  expect Spline.polyline([("0", "1")]) fails :empty_domain
+  expect Spline.polyline([("0", "1"), ("0", "2")]) fails :empty_domain
+  expect Spline.polyline([("0", "1"), ("2", "1"), ("1", "1")]) fails :out_of_order(_)
+}
+
+test "each piece is measured from its own start, and gets the knots that its joint needs" {
+  ease = Spline.from_pieces(["1", "2", "3"], [["0", "0", "1"], ["1", "2", "-1"]])
+  expect ease == Spline.new(2, ["1", "1", "1", "2", "3", "3", "3"], ["0", "0", "2", "2"])
+}
+
+test "pieces need a rising break on each side" {
+  expect Spline.from_pieces(["0"], []) fails :empty_domain
+  expect Spline.from_pieces(["0"], [["1"]]) fails :wrong_count(Count { expected: 2, found: 1 })
+  expect Spline.from_pieces(["0", "1", "1"], [["1"], ["2"]]) fails :out_of_order(_)
+}
+
+test "a part of a curve has the same values" (sketch: Sketch, first: Place, last: Place) {
+  spline = sketch.spline()
+  from = model.point(first)
+  to = model.point(last)
+  if first >= last {
+    expect spline.restricted(from, to) fails :empty_domain
+    return
+  }
+
+  part = spline.restricted(from, to)
+  expect part.start() == from and part.end() == to and model.is_consistent(part)
+  expect part.at(to) == model.derivative(spline, 0, to, from_left: true)
+  for x in model.samples(4) + [from] {
+    if from.is_at_most(x) and x.is_below(to) { expect model.value(part, x) == spline.at(x) }
+  }
+}
+
+test "a part can't reach outside the curve" {
+  line = Spline.polyline([("0", "0"), ("1", "1")])
+  expect line.restricted("-1", "1") fails :outside_domain(_)
+  expect line.restricted("0", "2") fails :outside_domain(_)
 }
