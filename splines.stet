@@ -223,6 +223,33 @@ pub fn Spline.offset(self, amount: Fraction) -> Spline fails Problem {
   from_curve(@curve.combined(:add, @curve.constant(amount)))
 }
 
+// Returns the derivative, which jumps wherever the curve has a corner. It fails if the curve itself
+// jumps, since the slope there is infinite.
+pub fn Spline.derivative(self) -> Spline fails Problem {
+  if @joints().first_where(joint => joint.smoothness < 0) is some(jump) { fail :jump(jump.at) }
+  @derivative_ignoring_jumps()
+}
+
+// Returns the derivative of each piece. Integrating that doesn't bring the jumps back.
+pub fn Spline.derivative_ignoring_jumps(self) -> Spline fails Problem {
+  from_curve(@curve.derivative())
+}
+
+// Returns the antiderivative whose value at the start is `initial`.
+pub fn Spline.integral(self, initial: Fraction = "0") -> Spline fails Problem {
+  from_curve(@curve.integral(initial))
+}
+
+// Returns the definite integral from `from` to `to`. Swapping them changes its sign.
+pub fn Spline.integral_over(self, from: Fraction, to: Fraction) -> Fraction fails Problem {
+  @check_covers(from)
+  @check_covers(to)
+  if from == to { return "0" }
+
+  integral = @curve.restricted(from.min(to), from.max(to)).integral("0")
+  integral.at(to).sub(integral.at(from))
+}
+
 fn Spline.combined(self, operation: Operation, other: Spline) -> Spline fails Problem {
   if not @curve.has_domain_of(other.curve) { fail :different_domains }
   from_curve(@curve.combined(operation, other.curve))

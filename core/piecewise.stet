@@ -135,6 +135,30 @@ pub fn Piecewise.restricted(self, from: Fraction, to: Fraction) -> Piecewise {
   Piecewise.new(pieces, to)
 }
 
+// Returns where the piece at this index gives way to the next, or where the curve ends.
+pub fn Piecewise.end_of(self, index: Int) -> Fraction {
+  if index + 1 < @pieces.size { @pieces[index + 1].start } else { @end }
+}
+
+// Differentiates each piece by itself.
+pub fn Piecewise.derivative(self) -> Piecewise {
+  pieces =
+    @pieces.map(piece => Piece { start: piece.start, polynomial: piece.polynomial.derivative() })
+  Piecewise.new(pieces, @end)
+}
+
+// Returns the continuous antiderivative that starts at `initial`.
+pub fn Piecewise.integral(self, initial: Fraction) -> Piecewise {
+  var pieces = List<Piece>(), reached = initial
+  for index, piece in @pieces {
+    polynomial = piece.polynomial.integral(piece.start, reached)
+    reached = polynomial.at(@end_of(index))
+    pieces.push(Piece { start: piece.start, polynomial })
+  }
+
+  Piecewise.new(pieces, @end)
+}
+
 // The curve has to be merged.
 pub fn Piecewise.joints(self) -> List<Joint> {
   List.filled_by(@pieces.size - 1, i => {

@@ -189,6 +189,20 @@ pub fn Polynomial.derivative(self) -> Polynomial {
   reduced(List.filled_by(@degree(), i => @terms[i + 1].mul_int(i + 1)), @denominator)
 }
 
+// Returns the antiderivative that has this value at x.
+pub fn Polynomial.integral(self, x: Fraction, value: Fraction) -> Polynomial {
+  var factorial = Integer.from_int(1)
+  for n in 1..=@terms.size { factorial = factorial.mul_int(n) }
+
+  var terms = [Integer.from_int(0)].list()
+  for i, term in @terms {
+    terms.push(term.mul(exact_quotient(factorial, Integer.from_int(i + 1))))
+  }
+
+  through_zero = reduced(terms, @denominator.mul(factorial))
+  through_zero.add(Polynomial.constant(value.sub(through_zero.at(x))))
+}
+
 // Returns how many times x is a root: 0 if the value there isn't zero, 1 if the value is but the
 // slope isn't, and so on. The polynomial mustn't be zero.
 pub fn Polynomial.root_multiplicity(self, x: Fraction) -> Int {

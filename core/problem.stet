@@ -12,6 +12,7 @@ pub type Problem =
   | repeated_too_often(Fraction)
   | degree_too_low(Size)  // This holds the lowest degree that the curve can have.
   | different_domains
+  | jump(Fraction)
   | empty_domain
   | outside_domain(Fraction)
 
@@ -26,6 +27,7 @@ pub Problem is Shown {
       :repeated_too_often(x) => "the knot at {x} is repeated more than degree + 1 times"
       :degree_too_low(needed) => "the curve needs a degree of at least {needed}"
       :different_domains => "the curves have different domains"
+      :jump(x) => "the curve jumps at {x}, so it has no derivative there"
       :empty_domain => "a curve has to start before it ends"
       :outside_domain(x) => "{x} is outside the curve's domain"
     }
