@@ -142,6 +142,31 @@ pub fn padded(take terms: List<Integer>, size: Int) -> List<Integer> {
   terms
 }
 
+// Puts two linear forms in place of the variables n and d.
+pub fn substituted(terms: [Integer], for_n: [Integer], for_d: [Integer]) -> List<Integer> {
+  require for_n.size == 2, for_d.size == 2
+  claim result.size == terms.size
+  claim every at: Pair {
+    form_at(result, at) == form_at(terms, Pair { n: form_at(for_n, at), d: form_at(for_d, at) })
+  }
+
+  var total = List<Integer>(), power = [Integer.from_int(1)].list()
+  for i, term in terms {
+    invariant total.size == i and power.size == i + 1
+    invariant every at: Pair { form_at(power, at) == form_at(for_n, at).power(i) }
+    invariant every at: Pair {
+      form_at(total, at)
+        == form_at(terms[..i], Pair { n: form_at(for_n, at), d: form_at(for_d, at) })
+    }
+
+    total = product(total, for_d)
+    add_multiple(edit total, power, term)
+    power = product(power, for_n)
+  }
+
+  total
+}
+
 // Divides each term by a factor that they all have.
 pub fn divided(terms: [Integer], factor: Integer) -> List<Integer> {
   claim result.size == terms.size
@@ -188,5 +213,32 @@ proof fn adding_terms_adds_forms(
     } else {
       adding_terms_adds_forms(before[..last], after[..last], terms, factor, at)
     }
+  }
+}
+
+// Multiplying both variables by a factor multiplies a form by a power of it.
+pub proof fn is_homogeneous(terms: [Integer], at: Pair, factor: Int) {
+  require terms.size > 0
+  decreases terms.size
+  claim form_at(terms, Pair { n: at.n * factor, d: at.d * factor })
+    == form_at(terms, at) * factor.power(terms.size - 1)
+
+  power_of_product(at.n, factor, terms.size - 1)
+  if terms.size > 1 { is_homogeneous(terms[..terms.size - 1], at, factor) }
+}
+
+// Where neither variable is negative, larger terms make a larger form.
+pub proof fn order_carries_over(a: Int, small: [Integer], b: Int, large: [Integer], at: Pair) {
+  require small.size == large.size, at.n >= 0, at.d >= 0
+  require every i in 0..small.size { a * small[i].value() <= b * large[i].value() }
+  decreases small.size
+  claim a * form_at(small, at) <= b * form_at(large, at)
+
+  if small.size > 0 {
+    last = small.size - 1
+    order_carries_over(a, small[..last], b, large[..last], at)
+    power_grows_with_base(0, at.n, last)
+    mul_monotonic(a * form_at(small[..last], at), b * form_at(large[..last], at), at.d)
+    mul_monotonic(a * small[last].value(), b * large[last].value(), at.n.power(last))
   }
 }

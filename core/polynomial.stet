@@ -238,3 +238,14 @@ pub fn Polynomial.blossom(self, points: [Fraction]) -> Fraction {
 proof fn powers_agree(base: Int, exponent: Int) {
   claim big.power(base, exponent) == base.power(exponent)
 }
+
+// A value doesn't depend on how its point is written.
+pub proof fn same_point_same_value(polynomial: Polynomial, x: Ratio, y: Ratio) {
+  require x.same(y)
+  claim polynomial.value(x).same(polynomial.value(y))
+
+  forms.is_homogeneous(polynomial.terms, Pair { n: x.top, d: x.bottom }, y.bottom)
+  forms.is_homogeneous(polynomial.terms, Pair { n: y.top, d: y.bottom }, x.bottom)
+  prove Pair { n: x.top * y.bottom, d: x.bottom * y.bottom }
+    == Pair { n: y.top * x.bottom, d: y.bottom * x.bottom }
+}

@@ -63,3 +63,7 @@ pub proof fn at_most_is_total(a: Ratio, b: Ratio) {
   about a.at_most(b)
   claim a.at_most(b) or b.at_most(a)
 }
+
+pub proof fn same_is_both_ways(a: Ratio, b: Ratio) {
+  claim a.same(b) == (a.at_most(b) and b.at_most(a))
+}
