@@ -5,14 +5,17 @@
 
 pub module
 
+import ./core/bounds
 import ./core/bspline { BSpline }
 import ./core/fraction
+import ./core/hull
 import ./core/piecewise { Operation, Piece, Piecewise }
 import ./core/polynomial { Polynomial }
 import ./core/problem
 import ./core/ratio
 
 pub type Fraction = fraction.Fraction
+pub type Bounds = hull.Bounds
 pub type Joint = piecewise.Joint
 pub type Problem = problem.Problem
 pub type Count = problem.Count
@@ -248,6 +251,31 @@ pub fn Spline.integral_over(self, from: Fraction, to: Fraction) -> Fraction fail
 
   integral = @curve.restricted(from.min(to), from.max(to)).integral("0")
   integral.at(to).sub(integral.at(from))
+}
+
+// Returns bounds that the curve stays within from `from` to `to`, including both. With a slack,
+// each bound is at most that far from the true extreme. With none, they're found sooner, and may be
+// loose where the curve bends.
+pub fn Spline.bounds(self, from: Fraction, to: Fraction, slack: Fraction? = none) -> Bounds
+    fails Problem {
+  claim succeeds
+    == (@start().value().at_most(from.value())
+      and to.value().is_between(from.value(), @end().value())
+      and if slack is some(allowed) { allowed.value().top > 0 } else { true })
+
+  claim if succeeds {
+    every x: Ratio {
+      if x.is_between(from.value(), to.value()) { result.holds(@value(x)) }
+    }
+  }
+
+  @check_covers(from)
+  @check_covers(to)
+  if to.is_below(from) { fail :out_of_order(to) }
+
+  // An extreme may be irrational, so there'd be no end to a search for it with no slack.
+  if slack is some(allowed) and not allowed.is_positive() { fail :slack_not_positive }
+  bounds.over(@curve, from, to, slack)
 }
 
 fn Spline.combined(self, operation: Operation, other: Spline) -> Spline fails Problem {

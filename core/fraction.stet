@@ -87,6 +87,8 @@ pub fn Fraction.div(self, divisor: Fraction) -> Fraction {
 
 pub fn Fraction.is_zero(self) -> Bool { @numerator.is_zero() }
 
+pub fn Fraction.is_positive(self) -> Bool { @numerator.sign() > 0 }
+
 pub fn Fraction.is_negative(self) -> Bool { @numerator.negative }
 
 pub fn Fraction.is_at_most(self, other: Fraction) -> Bool {

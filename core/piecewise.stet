@@ -233,7 +233,7 @@ pub spec fn Operation.exact(self, left: Ratio, right: Ratio) -> Ratio {
   }
 }
 
-proof fn value_is_of_piece(pieces: [Piece], index: Int, x: Ratio) {
+pub proof fn value_is_of_piece(pieces: [Piece], index: Int, x: Ratio) {
   require in_order(pieces), 0 <= index < pieces.size, holds_at(pieces, index, x)
   decreases pieces.size
   claim value_of(pieces, x) == pieces[index].polynomial.value(x)

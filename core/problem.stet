@@ -13,6 +13,7 @@ pub type Problem =
   | degree_too_low(Size)  // This holds the lowest degree that the curve can have.
   | different_domains
   | jump(Fraction)
+  | slack_not_positive
   | empty_domain
   | outside_domain(Fraction)
 
@@ -28,6 +29,7 @@ pub Problem is Shown {
       :degree_too_low(needed) => "the curve needs a degree of at least {needed}"
       :different_domains => "the curves have different domains"
       :jump(x) => "the curve jumps at {x}, so it has no derivative there"
+      :slack_not_positive => "the slack has to be more than zero"
       :empty_domain => "a curve has to start before it ends"
       :outside_domain(x) => "{x} is outside the curve's domain"
     }
