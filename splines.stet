@@ -13,6 +13,7 @@ import ./core/piecewise { Operation, Piece, Piecewise }
 import ./core/polynomial { Polynomial }
 import ./core/problem
 import ./core/ratio
+import ./core/thinning
 
 pub type Fraction = fraction.Fraction
 pub type Bounds = hull.Bounds
@@ -32,6 +33,9 @@ pub type Spline { form: BSpline, curve: Piecewise }
 
 // `==` compares degrees, knots and coefficients. To ignore those, use `is_same_curve`.
 pub Spline is Equal
+
+// A curve with fewer knots, which is nowhere further than `error` from the one that it came from.
+pub data Thinned { spline: Spline, error: Fraction }
 
 // The exact value that claims speak of, and that `at` returns.
 pub spec fn Spline.value(self, x: Ratio) -> Ratio { @curve.value(x) }
@@ -276,6 +280,33 @@ pub fn Spline.bounds(self, from: Fraction, to: Fraction, slack: Fraction? = none
   // An extreme may be irrational, so there'd be no end to a search for it with no slack.
   if slack is some(allowed) and not allowed.is_positive() { fail :slack_not_positive }
   bounds.over(@curve, from, to, slack)
+}
+
+// Drops knots for as long as the curve can be shown to stay within `tolerance` of this one at every
+// point. No joint gets rougher, and the values at the ends are kept, unless the curve is made of
+// level steps. The search is greedy, so a curve with still fewer knots may exist.
+pub fn Spline.thinned(self, tolerance: Fraction) -> Thinned fails Problem {
+  claim if tolerance.is_negative() {
+    fails :negative_tolerance
+  } else {
+    succeeds or fails :overflow(_)
+  }
+
+  claim if succeeds {
+    result.spline.has_domain_of(self) and result.error.value().at_most(tolerance.value())
+  }
+
+  claim if succeeds {
+    every x: Ratio {
+      if x.is_between(@start().value(), @end().value()) {
+        result.spline.value(x).is_within(result.error.value(), @value(x))
+      }
+    }
+  }
+
+  if tolerance.is_negative() { fail :negative_tolerance }
+  approximation = thinning.thin(@curve, tolerance)
+  Thinned { spline: from_curve(approximation.curve), error: approximation.error }
 }
 
 fn Spline.combined(self, operation: Operation, other: Spline) -> Spline fails Problem {

@@ -47,6 +47,15 @@ pub fn check_repeats(degree: Size, knots: [Fraction]) fails Problem {
 
 pub fn BSpline.end(self) -> Fraction { @knots[@coefficients.size] }
 
+// Returns the coefficients from `first` up to `end`, with the knots that they rest on.
+pub fn BSpline.part(self, first: Int, end: Int) -> BSpline {
+  BSpline {
+    degree: @degree,
+    knots: @knots[first..end + @degree + 1],
+    coefficients: @coefficients[first..end],
+  }
+}
+
 // Returns a piece for each span that isn't empty.
 pub fn BSpline.piecewise(self) -> Piecewise {
   var pieces = List<Piece>()

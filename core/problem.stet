@@ -14,6 +14,7 @@ pub type Problem =
   | different_domains
   | jump(Fraction)
   | slack_not_positive
+  | negative_tolerance
   | empty_domain
   | outside_domain(Fraction)
 
@@ -30,6 +31,7 @@ pub Problem is Shown {
       :different_domains => "the curves have different domains"
       :jump(x) => "the curve jumps at {x}, so it has no derivative there"
       :slack_not_positive => "the slack has to be more than zero"
+      :negative_tolerance => "the tolerance can't be negative"
       :empty_domain => "a curve has to start before it ends"
       :outside_domain(x) => "{x} is outside the curve's domain"
     }

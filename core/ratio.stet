@@ -14,6 +14,10 @@ pub spec fn Ratio.is_between(self, low: Ratio, high: Ratio) -> Bool {
   low.at_most(self) and @at_most(high)
 }
 
+pub spec fn Ratio.is_within(self, distance: Ratio, other: Ratio) -> Bool {
+  @minus(other).is_between(distance.negated(), distance)
+}
+
 pub spec fn Ratio.negated(self) -> Ratio { Ratio { top: -@top, bottom: @bottom } }
 
 pub spec fn Ratio.plus(self, other: Ratio) -> Ratio {
