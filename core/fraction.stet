@@ -119,6 +119,22 @@ pub fn Fraction.bit_length(self) -> Int {
 // Returns the nearest float, or none if the fraction is too large for one.
 pub fn Fraction.to_float(self) -> F64? { @numerator.divide_to_float(@denominator) }
 
+// Writes the fraction with this many decimal places. To print bounds that still hold, round the low
+// one by :floor and the high one by :ceiling.
+pub fn Fraction.to_fixed(self, places: Size, rounding: Round = :half_even) -> Text {
+  units = @in_units(Integer.from_int(10).pow(places), rounding)
+  digits = units.magnitude.decimal().pad_start(places + 1, '0')
+  point = digits.size - places
+  sign = if units.negative { "-" } else { "" }
+  if places == 0 { "{sign}{digits}" } else { "{sign}{digits[..point]}.{digits[point..]}" }
+}
+
+// Returns the fraction times `scale`, rounded to a whole number.
+internal fn Fraction.in_units(self, scale: Integer, rounding: Round) -> Integer {
+  @numerator.mul(scale).div_rounded(@denominator, rounding)
+    else panic("a denominator is never zero")
+}
+
 // Reads a whole number, a decimal or a quotient, such as "3", "-0.25" or "1/3".
 pub fn Fraction.parse(text: Str) -> Fraction? {
   unsigned = text.strip_prefix("-") else text.trim_prefix("+")

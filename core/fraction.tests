@@ -50,3 +50,10 @@ test "a string literal is a fraction" {
   third: Fraction = "1/3"
   expect third.add("0.5") == "5/6"
 }
+
+test "a fraction is written as a decimal, rounded as asked" {
+  expect Fraction.new(200, 3).to_fixed(2) == "66.67"
+  expect Fraction.new(200, 3).to_fixed(0, :floor) == "66"
+  expect Fraction.new(-1, 300).to_fixed(2, :floor) == "-0.01"
+  expect Fraction.new(-1, 300).to_fixed(2, :ceiling) == "0.00"
+}

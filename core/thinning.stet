@@ -171,8 +171,6 @@ fn refitted(form: BSpline, knot: Int, first: Int, last: Int) -> List<Fraction> {
 
 // Rounds to the grid, unless the exact value is no longer.
 fn rounded(value: Fraction, grid: Integer) -> Fraction {
-  steps = value.numerator.mul(grid).div_rounded(value.denominator, :half_even)
-    else panic("a denominator is never zero")
-  nearest = Fraction.from_integers(steps, grid)
+  nearest = Fraction.from_integers(value.in_units(grid, :half_even), grid)
   if nearest.bit_length() < value.bit_length() { nearest } else { value }
 }
