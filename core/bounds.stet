@@ -63,9 +63,6 @@ pub fn widened(
   var bounds = known, start = from, ends = [to].list()
   loop {
     invariant ends.size > 0 and ends[0] == to
-    invariant every value: Ratio {
-      if (old known).holds(value) { bounds.holds(value) }
-    }
 
     invariant every x: Ratio {
       if from.value().at_most(x) and not start.value().at_most(x) {

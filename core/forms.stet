@@ -20,7 +20,6 @@ pub fn evaluate(terms: [Integer], n: Integer, d: Integer) -> Integer {
 
   var total = Integer.from_int(0), power = Integer.from_int(1)
   for i, term in terms {
-    invariant total.value() == form_at(terms[..i], Pair { n: n.value(), d: d.value() })
     invariant power.value() == n.value().power(i)
 
     total = total.mul(d).add(term.mul(power))
@@ -37,7 +36,6 @@ fn zeros(size: Size) -> List<Integer> {
   var terms = List<Integer>()
   for i in 0..size {
     invariant terms.size == i
-    invariant every at: Pair { form_at(terms, at) == 0 }
 
     terms.push(Integer.from_int(0))
   }
@@ -59,7 +57,6 @@ fn add_multiple(edit total: List<Integer>, terms: [Integer], factor: Integer) {
 
   offset = total.size - terms.size
   for i, term in terms {
-    invariant total.size == old total.size
     invariant every k in 0..total.size {
       total[k].value()
         == (old total)[k].value()
@@ -122,10 +119,6 @@ fn pad(edit terms: List<Integer>, size: Int) {
 
   while terms.size < size {
     decreases size - terms.size
-    invariant old terms.size <= terms.size <= size
-    invariant every at: Pair {
-      form_at(terms, at) == form_at(old terms, at) * at.d.power(terms.size - old terms.size)
-    }
 
     terms.push(Integer.from_int(0))
   }
@@ -237,7 +230,6 @@ pub proof fn order_carries_over(a: Int, small: [Integer], b: Int, large: [Intege
   if small.size > 0 {
     last = small.size - 1
     order_carries_over(a, small[..last], b, large[..last], at)
-    power_grows_with_base(0, at.n, last)
     mul_monotonic(a * form_at(small[..last], at), b * form_at(large[..last], at), at.d)
     mul_monotonic(a * small[last].value(), b * large[last].value(), at.n.power(last))
   }

@@ -54,7 +54,6 @@ pub fn of(polynomial: Polynomial, from: Fraction, to: Fraction) -> Bounds {
     y = blend(from.value(), to.value(), at)
     linear_form(tops, at)
     linear_form(bottoms, at)
-    prove form_at(values, at) == polynomial.value(y).top
     prove form_at(weights, at) == polynomial.value(y).bottom
     mean_is_bounded(values, weights, bounds, at, polynomial.value(y))
     same_point_same_value(polynomial, y, x)
@@ -70,11 +69,7 @@ fn range_of_quotients(values: [Integer], weights: [Integer]) -> Bounds {
   claim holds_quotients(result, values, weights, values.size)
 
   var bounds = quotient(values[0], weights[0])
-  for i in 1..values.size {
-    invariant holds_quotients(bounds, values, weights, i)
-
-    bounds = bounds.union(quotient(values[i], weights[i]))
-  }
+  for i in 1..values.size { bounds = bounds.union(quotient(values[i], weights[i])) }
 
   bounds
 }

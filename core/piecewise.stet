@@ -38,8 +38,6 @@ pub fn Piecewise.new(take pieces: List<Piece>, end: Fraction) -> Piecewise {
   claim result.pieces == old pieces and result.end == end
 
   for i in 1..pieces.size {
-    invariant in_order(pieces[..i])
-
     if pieces[i].start.is_at_most(pieces[i - 1].start) { panic("the pieces are in order") }
   }
 
@@ -53,18 +51,11 @@ pub fn Piecewise.merged(self) -> Piecewise {
 
   var kept = [@pieces[0]].list()
   for i in 1..@pieces.size {
-    invariant kept.size > 0 and kept[0] == @pieces[0]
-    invariant kept[kept.size - 1].start.value().at_most(@pieces[i - 1].start.value())
     invariant every x: Ratio { value_of(kept, x) == value_of(@pieces[..i], x) }
 
     piece = @pieces[i]
     spec previous = kept[kept.size - 1].start.value()
     proof at_most_is_transitive(previous, @pieces[i - 1].start.value(), piece.start.value())
-    prove every x: Ratio {
-      if piece.start.value().at_most(x) { previous.at_most(x) }
-    } by {
-      at_most_is_transitive(previous, piece.start.value(), x)
-    }
 
     if piece.polynomial != kept[kept.size - 1].polynomial { kept.push(piece) }
   }
@@ -100,7 +91,6 @@ pub fn Piecewise.index_at(self, x: Fraction) -> Int {
   var low = 0, high = @pieces.size
   while high - low > 1 {
     decreases high - low
-    invariant 0 <= low < high <= @pieces.size
     invariant low == 0 or @pieces[low].start.value().at_most(x.value())
     invariant high == @pieces.size or not @pieces[high].start.value().at_most(x.value())
 
@@ -184,7 +174,6 @@ pub fn Piecewise.combined(self, operation: Operation, other: Piecewise) -> Piece
   while i < left.size or j < right.size {
     decreases left.size - i + right.size - j
     invariant 1 <= i <= left.size and 1 <= j <= right.size
-    invariant pieces.size > 0 and pieces[0].start == left[0].start
     invariant every x: Ratio {
       value_of(pieces, x).same(operation.exact(value_of(left[..i], x), value_of(right[..j], x)))
     }
@@ -241,9 +230,6 @@ pub proof fn value_is_of_piece(pieces: [Piece], index: Int, x: Ratio) {
   last = pieces.size - 1
   if index < last {
     starts_rise(pieces, index + 1, last)
-    if pieces[last].start.value().at_most(x) {
-      at_most_is_transitive(pieces[index + 1].start.value(), pieces[last].start.value(), x)
-    }
 
     value_is_of_piece(pieces[..last], index, x)
   }
@@ -254,12 +240,5 @@ proof fn starts_rise(pieces: [Piece], i: Int, j: Int) {
   decreases j
   claim pieces[i].start.value().at_most(pieces[j].start.value())
 
-  if i < j {
-    starts_rise(pieces, i, j - 1)
-    at_most_is_transitive(
-      pieces[i].start.value(),
-      pieces[j - 1].start.value(),
-      pieces[j].start.value(),
-    )
-  }
+  if i < j { starts_rise(pieces, i, j - 1) }
 }

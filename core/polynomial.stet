@@ -53,11 +53,6 @@ fn reduced(terms: [Integer], denominator: Integer) -> Polynomial {
       quotient_at(terms, denominator.value(), x),
       x.bottom.power(terms.size - kept.size),
     )
-    same_is_transitive(
-      polynomial.value(x),
-      quotient_at(kept, denominator.value(), x),
-      quotient_at(terms, denominator.value(), x),
-    )
   }
 
   polynomial
@@ -72,14 +67,7 @@ fn significant_size(terms: [Integer]) -> Int {
   }
 
   var size = terms.size
-  while size > 1 and terms[size - 1].is_zero() {
-    invariant 1 <= size <= terms.size
-    invariant every at: Pair {
-      form_at(terms, at) == form_at(terms[..size], at) * at.d.power(terms.size - size)
-    }
-
-    size -= 1
-  }
+  while size > 1 and terms[size - 1].is_zero() { size -= 1 }
 
   size
 }
@@ -246,6 +234,4 @@ pub proof fn same_point_same_value(polynomial: Polynomial, x: Ratio, y: Ratio) {
 
   forms.is_homogeneous(polynomial.terms, Pair { n: x.top, d: x.bottom }, y.bottom)
   forms.is_homogeneous(polynomial.terms, Pair { n: y.top, d: y.bottom }, x.bottom)
-  prove Pair { n: x.top * y.bottom, d: x.bottom * y.bottom }
-    == Pair { n: y.top * x.bottom, d: y.bottom * x.bottom }
 }

@@ -33,9 +33,6 @@ pub spec fn Ratio.times(self, other: Ratio) -> Ratio {
 pub proof fn same_is_transitive(a: Ratio, b: Ratio, c: Ratio) {
   require a.same(b), b.same(c)
   claim a.same(c)
-
-  at_most_is_transitive(a, b, c)
-  at_most_is_transitive(c, b, a)
 }
 
 pub proof fn at_most_is_transitive(a: Ratio, b: Ratio, c: Ratio) {
@@ -43,10 +40,6 @@ pub proof fn at_most_is_transitive(a: Ratio, b: Ratio, c: Ratio) {
 
   about a.at_most(b), b.at_most(c)
   claim a.at_most(c)
-
-  mul_monotonic(a.top * b.bottom, b.top * a.bottom, c.bottom)
-  mul_monotonic(b.top * c.bottom, c.top * b.bottom, a.bottom)
-  prove a.top * c.bottom * b.bottom <= c.top * a.bottom * b.bottom
 }
 
 pub proof fn expanding_keeps_value(a: Ratio, expanded: Ratio, factor: Int) {
@@ -58,9 +51,6 @@ pub proof fn sum_over_common_bottom(a: Ratio, b: Ratio, sum: Ratio, a_factor: In
   require sum.bottom == a.bottom * a_factor, sum.bottom == b.bottom * b_factor
   require sum.top == a.top * a_factor + b.top * b_factor
   claim sum.same(a.plus(b))
-
-  multiply_both_sides(sum.bottom, a.bottom * a_factor, a.top * b.bottom)
-  multiply_both_sides(sum.bottom, b.bottom * b_factor, b.top * a.bottom)
 }
 
 pub proof fn at_most_is_total(a: Ratio, b: Ratio) {
