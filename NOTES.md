@@ -21,5 +21,5 @@
 - Bounds on a stretch that ends at a jump cover both sides of it. A curve that's restricted to end at a jump ends with the value before it.
 - A definite integral from a later point to an earlier one changes sign, while bounds and restrictions refuse such a stretch. Bounds may be asked of a single point.
 - Thinning is greedy, and may not find the fewest knots. It never moves or adds a knot, or tries a lower degree. It keeps the values at both ends unless the curve is made of level steps.
-- Thinning rounds the coefficients that it makes, to a power of ten that's at most a thousandth of the tolerance, unless the exact ones are as short. That counts toward the error.
+- Thinning rounds the coefficients that it makes, to multiples of a power of ten that's at most a thousandth of the tolerance, unless the exact ones are as short. That counts toward the error.
 - An error that's equal to the tolerance is allowed, and a tolerance of zero only simplifies.
