@@ -58,48 +58,55 @@ pub fn value(spline: Spline, x: Fraction) -> Fraction {
   derivative(spline, 0, x, from_left: x == spline.knots()[spline.coefficients().size])
 }
 
-// Returns a derivative's limit at x, from one side.
+// Returns a derivative's limit at x, from one side, by the Cox-de Boor recurrence.
 pub fn derivative(spline: Spline, order: Int, x: Fraction, from_left: Bool) -> Fraction {
-  var total: Fraction = "0"
-  for i, coefficient in spline.coefficients() {
-    knots = spline.knots()[i..i + spline.degree() + 2]
-    total = total.add(coefficient.mul(basis(knots, order, x, from_left)))
+  knots = spline.knots()
+  if order > spline.degree() { return "0" }
+
+  // A B-spline of degree 0 is 1 on its span.
+  var basis = List.filled_by(knots.size - 1, i => {
+    is_inside = if from_left {
+      knots[i].is_below(x) and x.is_at_most(knots[i + 1])
+    } else {
+      knots[i].is_at_most(x) and x.is_below(knots[i + 1])
+    }
+
+    Fraction.whole(Int(is_inside))
+  })
+
+  // Each one passes a share to two of the next degree. The last `order` rounds differentiate.
+  for degree in 1..=spline.degree() {
+    is_slope = degree > spline.degree() - order
+    var higher = List.filled(basis.size - 1, Fraction.whole(0))
+    for i, lower in basis {
+      if lower.is_zero() { continue }
+      share = lower.div(knots[i + degree].sub(knots[i]))
+      rise = if is_slope { Fraction.whole(degree) } else { x.sub(knots[i]) }
+      fall = if is_slope { Fraction.whole(-degree) } else { knots[i + degree].sub(x) }
+      if i < higher.size { higher[i] = higher[i].add(share.mul(rise)) }
+      if i > 0 { higher[i - 1] = higher[i - 1].add(share.mul(fall)) }
+    }
+
+    basis = higher
   }
 
+  var total: Fraction = "0"
+  for i, coefficient in spline.coefficients() { total = total.add(coefficient.mul(basis[i])) }
   total
 }
 
-// The Cox-de Boor recurrence, for a derivative of the one B-spline that has these knots.
-fn basis(knots: [Fraction], order: Int, x: Fraction, from_left: Bool) -> Fraction {
-  degree = knots.size - 2
-  first = knots[0]
-  last = knots[degree + 1]
-  is_inside = if from_left {
-    first.is_below(x) and x.is_at_most(last)
-  } else {
-    first.is_at_most(x) and x.is_below(last)
-  }
-
-  if not is_inside or order > degree { return "0" }
-  if degree == 0 { return "1" }
-
-  rise = if order == 0 { x.sub(first) } else { Fraction.whole(degree) }
-  fall = if order == 0 { last.sub(x) } else { Fraction.whole(-degree) }
-  var total: Fraction = "0"
-  for (weight, part) in [(rise, knots[..degree + 1]), (fall, knots[1..])] {
-    lower = basis(part, max(order - 1, 0), x, from_left)
-    if not lower.is_zero() {
-      total = total.add(weight.mul(lower).div(part[degree].sub(part[0])))
-    }
-  }
-
-  total
+// Returns the ends of the domain and the knots between them, once each.
+pub fn breaks_of(spline: Spline) -> List<Fraction> {
+  var found = copy spline.knots()[spline.degree()..=spline.coefficients().size]
+  found.dedup()
+  found
 }
 
 // Finds the joints by comparing the derivatives on both sides of each break.
 pub fn joints(spline: Spline) -> List<Joint> {
+  ends = breaks_of(spline)
   var found = List<Joint>()
-  for at in breaks()[1..4] {
+  for at in ends[1..ends.size - 1] {
     for order in 0..=spline.degree() {
       if derivative(spline, order, at, true) != derivative(spline, order, at, false) {
         found.push(Joint { at, smoothness: order - 1 })
@@ -117,10 +124,15 @@ pub fn is_consistent(spline: Spline) -> Bool {
   Spline.new(spline.degree(), spline.knots(), spline.coefficients()) == spline
 }
 
-// Checks that no knot is repeated more often than its joint needs, and that the degree is needed.
+// Checks that no knot is repeated more often than its joint needs, that the degree is needed, and
+// that the knots at each end are all the same.
 pub fn is_simplest(spline: Spline) -> Bool {
   degree = spline.degree()
   needed = joints(spline).sum(joint => degree - joint.smoothness)
+  ends = breaks_of(spline)
+  starts = ends[..ends.size - 1]
   spline.knots().size == needed + 2 * (degree + 1)
-    and (degree == 0 or breaks()[..4].any(x => not derivative(spline, degree, x, false).is_zero()))
+    and spline.knots().first() == ends.first()
+    and spline.knots().last() == ends.last()
+    and (degree == 0 or starts.any(x => not derivative(spline, degree, x, false).is_zero()))
 }

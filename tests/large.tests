@@ -1,0 +1,110 @@
+// Curves of higher degree, and with more knots, than a Sketch has.
+
+import random
+import splines { Fraction, Joint, Spline }
+import ./model
+
+data Shape { degree: Int, spans: Int }
+
+// One product of cubics has degree 6, and the product of two of those has degree 12.
+const shapes = [
+  Shape { degree: 1, spans: 40 },
+  Shape { degree: 3, spans: 20 },
+  Shape { degree: 4, spans: 6 },
+  Shape { degree: 5, spans: 5 },
+  Shape { degree: 6, spans: 4 },
+  Shape { degree: 7, spans: 3 },
+  Shape { degree: 9, spans: 3 },
+  Shape { degree: 12, spans: 2 },
+  Shape { degree: 17, spans: 2 },
+]
+
+// A curve from -1 to 2, with uneven knots that are each repeated up to degree + 1 times.
+fn Shape.spline(self, seed: u64) -> Spline {
+  var rng = random.new(seed), knots = List<Fraction>()
+  step = rng.below(2)
+  for i in reverse 0..@degree + 1 { knots.push(Fraction.whole(-1 - step * i)) }
+  for i in 1..@spans {
+    knots.grow_by(
+      1 + rng.below(@degree + 1),
+      Fraction.new(6 * i - rng.below(2), 2 * @spans).sub("1"),
+    )
+  }
+
+  coefficients = List.filled_by(knots.size, _ => Fraction.new(rng.below(19) - 9, 1 + rng.below(3)))
+  for i in 0..=@degree { knots.push(Fraction.whole(2 + step * i)) }
+  Spline.new(@degree, knots, coefficients)
+}
+
+// Returns each break, and a point inside each span.
+fn samples(spline: Spline) -> List<Fraction> {
+  ends = model.breaks_of(spline)
+  ends + List.filled_by(ends.size - 1, i => ends[i].mul("2/7").add(ends[i + 1].mul("5/7")))
+}
+
+fn power(n: Int) -> Spline {
+  Spline.from_pieces(["0", "1"], [List.filled_by(n + 1, i => Fraction.whole(Int(i == n)))])
+}
+
+test "every power has its textbook derivative and area" {
+  n = each(1..=40)
+  expect power(n).derivative() == power(n - 1).scaled(Fraction.whole(n))
+  expect power(n - 1).integral() == power(n).scaled(Fraction.new(1, n))
+  expect power(n).integral_over("0", "1") == Fraction.new(1, n + 1)
+}
+
+test "a joint where a power begins is smooth up to that power" {
+  n = each(0..=24)
+  terms = List.filled_by(n + 3, i => Fraction.whole(Int(i >= n)))
+  spline = Spline.from_pieces(["-1", "1/3", "2"], [[], terms])
+  expect spline.joints() == [Joint { at: "1/3", smoothness: n - 1 }]
+}
+
+test "a large curve has the values and the joints of its B-splines" {
+  spline = each(shapes).spline(each(1, 2))
+  for x in samples(spline) { expect spline.at(x) == model.value(spline, x) }
+  expect spline.joints() == model.joints(spline)
+  expect model.is_simplest(spline.simplified())
+}
+
+test "a large curve is differentiated and integrated exactly" {
+  spline = each(shapes).spline(each(1, 2))
+  slope = spline.derivative_ignoring_jumps()
+  integral = spline.integral("-5/7")
+  for x in samples(spline) {
+    expect model.value(slope, x) == model.derivative(spline, 1, x, from_left: x == "2")
+    expect model.derivative(integral, 1, x, from_left: x == "2") == model.value(spline, x)
+    expect spline.integral_over("-1", x) == model.value(integral, x).add("5/7")
+  }
+
+  expect model.joints(integral).all(joint => joint.smoothness >= 0)
+}
+
+test "every one of many knots is inserted, and the curve stays as it was" {
+  spline = each(shapes).spline(each(1, 2))
+
+  // These are out of order, and none is a knot already.
+  points = List.filled_by(30, i => Fraction.new(3 * (1 + 37 * i % 100), 101).sub("1"))
+  finer = spline.with_knots(points)
+  expect finer.knots().size == spline.knots().size + points.size
+  expect finer.knots().filter(knot => not points.has(knot)) == spline.knots()
+  for x in samples(finer) { expect model.value(finer, x) == spline.at(x) }
+}
+
+test "a large curve stays as it was in a much higher degree" {
+  spline = each(shapes).spline(each(1, 2))
+  raised = spline.with_degree(spline.degree() + 7)
+  for x in samples(spline) { expect model.value(raised, x) == spline.at(x) }
+  expect raised.with_degree(spline.degree()) == spline.simplified()
+}
+
+test "large curves are added and multiplied exactly" {
+  a = each(shapes).spline(1)
+  b = Shape { degree: 6, spans: 3 }.spline(2)
+  sum = a.add(b)
+  product = a.mul(b)
+  for x in samples(sum) {
+    expect model.value(sum, x) == a.at(x).add(b.at(x))
+    expect model.value(product, x) == a.at(x).mul(b.at(x))
+  }
+}
