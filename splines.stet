@@ -30,6 +30,7 @@ pub const max_coefficient_bits = problem.max_coefficient_bits
 // Both fields describe the same curve. `form` is what callers give and see, and `curve` is what's
 // evaluated and combined. It's always merged, so it has a piece for each real joint.
 pub type Spline { form: BSpline, curve: Piecewise }
+  claim every coefficient in @form.coefficients { is_short_enough(coefficient) }
 
 // `==` compares degrees, knots and coefficients. To ignore those, use `is_same_curve`.
 pub Spline is Equal
@@ -47,6 +48,8 @@ pub spec fn Spline.has_domain_of(self, other: Spline) -> Bool {
 pub spec fn Spline.is_unchanged_from(self, other: Spline) -> Bool {
   @has_domain_of(other) and every x: Ratio { @value(x) == other.value(x) }
 }
+
+spec fn is_short_enough(coefficient: Fraction) -> Bool { coefficient.fits_in(max_coefficient_bits) }
 
 // Makes a curve from its B-spline form, which has coefficients.size + degree + 1 knots, in order.
 // Its domain is from knots[degree] to knots[coefficients.size]. So to have it span all the knots,
@@ -85,8 +88,19 @@ pub fn Spline.from_pieces(breaks: [Fraction], polynomials: [List<Fraction>]) -> 
   from_curve(Piecewise.new(pieces, breaks[polynomials.size]))
 }
 
-// Every Spline is made here, so that none has a coefficient that's too large.
+// Every Spline is made here. So where a claim says `assemble failed _`, the call worked out its
+// result, and only then found that a coefficient was too large.
 fn assemble(take form: BSpline, take curve: Piecewise) -> Spline fails Problem {
+  spec coefficients = old form.coefficients
+
+  claim if succeeds {
+    result.form == old form and result.curve == old curve
+  } else {
+    fails :overflow(index)
+      and 0 <= index < coefficients.size
+      and not is_short_enough(coefficients[index])
+  }
+
   for index, coefficient in form.coefficients {
     if coefficient.bit_length() > max_coefficient_bits { fail :overflow(index) }
   }

@@ -111,8 +111,23 @@ pub fn Fraction.abs(self) -> Fraction {
   if @is_negative() { @negated() } else { self }
 }
 
+pub spec fn Fraction.fits_in(self, bits: Int) -> Bool {
+  opaque
+  limit = big.power(2, bits)
+  -limit < @value().top < limit and @value().bottom < limit
+}
+
 // Returns how many bits the numerator or the denominator has, whichever has more.
 pub fn Fraction.bit_length(self) -> Int {
+  claim every bits: Size { @fits_in(bits) == (result <= bits) } by {
+    if result <= bits {
+      big.power_of_two_is_monotonic(@numerator.magnitude.bit_length(), bits)
+      big.power_of_two_is_monotonic(@denominator.magnitude.bit_length(), bits)
+    } else {
+      big.power_of_two_is_monotonic(bits, result - 1)
+    }
+  }
+
   max(@numerator.magnitude.bit_length(), @denominator.magnitude.bit_length())
 }
 

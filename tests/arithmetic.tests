@@ -1,14 +1,9 @@
-import big { Integer }
 import splines { Fraction, Joint, Spline }
-import ./model { Sketch }
+import ./model { Sketch, power_of_two }
 
 fn line(from: Fraction, to: Fraction) -> Spline { Spline.new(1, ["0", "0", "2", "2"], [from, to]) }
 
 fn tent() -> Spline { Spline.new(1, ["0", "0", "1", "2", "2"], ["0", "1", "0"]) }
-
-fn power_of_two(exponent: Size) -> Fraction {
-  Fraction.from_integers(Integer.from_int(1).shl(exponent), Integer.from_int(1))
-}
 
 test "the B-spline form of a sum or a difference is exact" (first: Sketch, second: Sketch) {
   a = first.spline()

@@ -1,4 +1,3 @@
-import big { Integer }
 import splines { Fraction, Joint, Spline }
 import ./model { Place, Sketch }
 
@@ -54,7 +53,7 @@ test "a definite integral can't reach outside the curve" {
 }
 
 test "a derivative or an integral that's too large is an overflow, but an area never is" {
-  huge = Fraction.from_integers(Integer.from_int(1).shl(1023), Integer.from_int(1))
+  huge = model.power_of_two(1023)
   expect Spline.polyline([("0", "0"), ("1/2", huge)]).derivative() fails :overflow(0)
 
   level = Spline.polyline([("0", huge), ("2", huge)])

@@ -62,3 +62,16 @@ test "curves differ if their values or their domains do" {
   expect not arch().is_same_curve(Spline.new(2, arch().knots(), ["0", "2", "0"]))
   expect not Spline.new(0, ["0", "1"], ["5"]).is_same_curve(Spline.new(0, ["0", "2"], ["5"]))
 }
+
+test "a degree whose coefficients would be too large is an overflow" {
+  line = Spline.polyline([("0", "0"), ("1", Fraction.whole(1).div(model.power_of_two(1023)))])
+  expect line.with_degree(1) == line
+  expect line.with_degree(2) fails :overflow(1)
+}
+
+test "a simpler form can overflow where the given one doesn't" {
+  tiny = Fraction.whole(1).div(model.power_of_two(1023))
+  bend = Spline.new(2, ["-2", "-1", "0", "1", "2", "3"], ["0", "0", tiny])
+  expect bend.simplified() fails :overflow(2)
+  expect bend.thinned("0") fails :overflow(2)
+}

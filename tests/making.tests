@@ -1,4 +1,3 @@
-import big { Integer }
 import splines { Count, Fraction, Spline, max_coefficient_bits }
 import ./model { Place, Sketch }
 
@@ -37,8 +36,8 @@ test "a form that isn't a B-spline is refused" {
 }
 
 test "a coefficient may have as many bits as the limit, above and below, and no more" {
-  too_large =
-    Fraction.from_integers(Integer.from_int(1).shl(max_coefficient_bits), Integer.from_int(1))
+  expect max_coefficient_bits == 1024
+  too_large = model.power_of_two(1024)
   largest = too_large.sub("1")
   knots: List<Fraction> = ["0", "1", "2"]
   expect Spline.new(0, knots, [largest.negated(), Fraction.whole(1).div(largest)]) succeeds
@@ -91,4 +90,18 @@ test "a part can't reach outside the curve" {
   line = Spline.polyline([("0", "0"), ("1", "1")])
   expect line.restricted("-1", "1") fails :outside_domain(_)
   expect line.restricted("0", "2") fails :outside_domain(_)
+}
+
+test "a polyline or a polynomial whose coefficients are too large is an overflow" {
+  huge = model.power_of_two(1023)
+  expect Spline.polyline([("0", "0"), ("1", huge.mul("2"))]) fails :overflow(1)
+  expect Spline.from_pieces(["0", "1"], [["0", huge]]) succeeds
+  expect Spline.from_pieces(["0", "2"], [["0", huge]]) fails :overflow(1)
+}
+
+test "a part whose coefficients would be too large is an overflow" {
+  line = Spline.polyline([("0", "0"), ("1", Fraction.whole(1).div(model.power_of_two(1023)))])
+  expect line.restricted("0", "2/3") succeeds
+  expect line.restricted("0", "1/2") fails :overflow(1)
+  expect line.restricted("1/2", "1") fails :overflow(0)
 }

@@ -94,3 +94,11 @@ test "with a huge tolerance, every knot goes" (sketch: Sketch) {
 }
 
 test "a negative tolerance is refused" { expect slope(1).thinned("-0.1") fails :negative_tolerance }
+
+test "a thinned curve whose coefficients are too large is an overflow" {
+  // The steps would meet halfway, and this tolerance is too fine for rounding to shorten that.
+  tiny = Fraction.whole(1).div(model.power_of_two(1023))
+  steps = Spline.new(0, ["0", "1", "2"], ["0", tiny])
+  expect steps.thinned(tiny.div("4")).spline == steps
+  expect steps.thinned(tiny) fails :overflow(0)
+}
