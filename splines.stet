@@ -41,6 +41,10 @@ pub data Thinned { spline: Spline, error: Fraction }
 // The exact value that claims speak of, and that `at` returns.
 pub spec fn Spline.value(self, x: Ratio) -> Ratio { @curve.value(x) }
 
+pub spec fn Spline.covers(self, x: Ratio) -> Bool {
+  x.is_between(@curve.pieces[0].start.value(), @curve.end.value())
+}
+
 pub spec fn Spline.has_domain_of(self, other: Spline) -> Bool {
   @curve.pieces[0].start == other.curve.pieces[0].start and @curve.end == other.curve.end
 }
@@ -143,17 +147,38 @@ pub fn Spline.is_same_curve(self, other: Spline) -> Bool { @curve == other.curve
 
 // Returns the same curve with a knot added at each point. They can be in any order, and can repeat.
 pub fn Spline.with_knots(self, points: [Fraction]) -> Spline fails Problem {
-  claim if succeeds { result.is_unchanged_from(self) }
+  spec wanted = @knots() + points
+
+  claim if not every point in points { @covers(point.value()) } {
+    fails :outside_domain(_)
+  } else if fails :repeated_too_often(knot) {
+    bspline.repeats(wanted, knot.value()) > @degree() + 1
+  } else {
+    succeeds or (fails :overflow(_) and assemble failed _)
+  }
+
+  claim if succeeds {
+    result.is_unchanged_from(self) and result.degree() == @degree()
+  }
+
+  claim if succeeds {
+    is_permutation(result.knots(), wanted) and bspline.in_order(result.knots())
+  }
 
   for point in points { @check_covers(point) }
-  var knots = @form.knots + points
-  knots.sort_with((a, b) => a.is_below(b))
+  knots = bspline.sorted(@form.knots + points)
   bspline.check_repeats(@degree(), knots)
   assemble(BSpline.on_knots(@curve, @degree(), knots), @curve)
 }
 
 // Returns the same curve in this degree, with no more knots than it then needs.
 pub fn Spline.with_degree(self, degree: Size) -> Spline fails Problem {
+  claim if @curve.fits_degree(degree) {
+    succeeds or (fails :overflow(_) and assemble failed _)
+  } else {
+    fails :degree_too_low(_)
+  }
+
   claim if succeeds { result.is_unchanged_from(self) and result.degree() == degree }
 
   if degree < @curve.degree() { fail :degree_too_low(@curve.degree()) }
@@ -163,6 +188,7 @@ pub fn Spline.with_degree(self, degree: Size) -> Spline fails Problem {
 // Returns the same curve in its lowest degree, without the knots that don't matter. The curves that
 // arithmetic and calculus return are already in this form.
 pub fn Spline.simplified(self) -> Spline fails Problem {
+  claim succeeds or (fails :overflow(_) and assemble failed _)
   claim if succeeds { result.is_unchanged_from(self) }
 
   @with_degree(@curve.degree())
@@ -181,7 +207,7 @@ pub fn Spline.restricted(self, from: Fraction, to: Fraction) -> Spline fails Pro
 // domain.
 pub fn Spline.add(self, other: Spline) -> Spline fails Problem {
   claim if @has_domain_of(other) {
-    succeeds or fails :overflow(_)
+    succeeds or (fails :overflow(_) and assemble failed _)
   } else {
     fails :different_domains
   }
@@ -197,7 +223,7 @@ pub fn Spline.add(self, other: Spline) -> Spline fails Problem {
 // Returns the pointwise difference of two curves that have the same domain.
 pub fn Spline.sub(self, other: Spline) -> Spline fails Problem {
   claim if @has_domain_of(other) {
-    succeeds or fails :overflow(_)
+    succeeds or (fails :overflow(_) and assemble failed _)
   } else {
     fails :different_domains
   }
@@ -213,7 +239,7 @@ pub fn Spline.sub(self, other: Spline) -> Spline fails Problem {
 // Returns the pointwise product of two curves that have the same domain. Their degrees add up.
 pub fn Spline.mul(self, other: Spline) -> Spline fails Problem {
   claim if @has_domain_of(other) {
-    succeeds or fails :overflow(_)
+    succeeds or (fails :overflow(_) and assemble failed _)
   } else {
     fails :different_domains
   }
@@ -228,6 +254,8 @@ pub fn Spline.mul(self, other: Spline) -> Spline fails Problem {
 
 // Returns the curve with each value multiplied by `factor`.
 pub fn Spline.scaled(self, factor: Fraction) -> Spline fails Problem {
+  claim succeeds or (fails :overflow(_) and assemble failed _)
+  claim if succeeds { result.has_domain_of(self) }
   claim if succeeds {
     every x: Ratio { result.value(x).same(@value(x).times(factor.value())) }
   }
@@ -237,6 +265,8 @@ pub fn Spline.scaled(self, factor: Fraction) -> Spline fails Problem {
 
 // Returns the curve with `amount` added to each value.
 pub fn Spline.offset(self, amount: Fraction) -> Spline fails Problem {
+  claim succeeds or (fails :overflow(_) and assemble failed _)
+  claim if succeeds { result.has_domain_of(self) }
   claim if succeeds {
     every x: Ratio { result.value(x).same(@value(x).plus(amount.value())) }
   }
@@ -303,7 +333,7 @@ pub fn Spline.thinned(self, tolerance: Fraction) -> Thinned fails Problem {
   claim if tolerance.is_negative() {
     fails :negative_tolerance
   } else {
-    succeeds or fails :overflow(_)
+    succeeds or (fails :overflow(_) and assemble failed _)
   }
 
   claim if succeeds {

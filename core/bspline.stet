@@ -4,10 +4,46 @@ import ./fraction { Fraction }
 import ./piecewise { Piece, Piecewise }
 import ./polynomial { Polynomial }
 import ./problem { Count, Problem }
+import ./ratio { Ratio }
 
 // Span i is the stretch from knots[i] to knots[i + 1], where the curve depends on the coefficients
 // from i - degree to i. The curve is defined from knots[degree] to knots[coefficients.size].
 pub data BSpline { degree: Size, knots: List<Fraction>, coefficients: List<Fraction> }
+
+pub spec fn in_order(knots: [Fraction]) -> Bool {
+  every j in 0..knots.size {
+    every i in 0..j { knots[i].value().at_most(knots[j].value()) }
+  }
+}
+
+pub spec fn repeats(knots: [Fraction], x: Ratio) -> Int {
+  knots.count(knot => knot.value().same(x))
+}
+
+pub fn sorted(take knots: List<Fraction>) -> List<Fraction> {
+  claim is_permutation(result, old knots) and in_order(result)
+  claim every x: Ratio { repeats(result, x) == repeats(old knots, x) }
+
+  knots.sort_with((a, b) => a.is_below(b))
+
+  // A sort's own claim needs a comparison that's proved to return, and this one allocates.
+  if first_out_of_order(knots) is not none { panic("a sort leaves the knots in order") }
+  knots
+}
+
+fn first_out_of_order(knots: [Fraction]) -> Fraction? {
+  claim (result is none) == in_order(knots)
+
+  for i in 1..knots.size {
+    invariant every k in 0..min(i, knots.size) {
+      every j in 0..k { knots[j].value().at_most(knots[k].value()) }
+    }
+
+    if knots[i].is_below(knots[i - 1]) { return knots[i] }
+  }
+
+  none
+}
 
 // Returns the form of a merged curve that has the fewest knots for this degree.
 pub fn BSpline.simplest(curve: Piecewise, degree: Size) -> BSpline {
@@ -30,17 +66,22 @@ pub fn BSpline.on_knots(curve: Piecewise, degree: Size, take knots: List<Fractio
 pub fn BSpline.check(self) fails Problem {
   expected = @coefficients.size + @degree + 1
   if @knots.size != expected { fail :wrong_count(Count { expected, found: @knots.size }) }
-  for i in 1..@knots.size {
-    if @knots[i].is_below(@knots[i - 1]) { fail :out_of_order(@knots[i]) }
-  }
-
+  if first_out_of_order(@knots) is some(knot) { fail :out_of_order(knot) }
   if @end().is_at_most(@knots[@degree]) { fail :empty_domain }
   check_repeats(@degree, @knots)
 }
 
 // A knot that's repeated more often would leave a coefficient with no effect on the curve.
 pub fn check_repeats(degree: Size, knots: [Fraction]) fails Problem {
+  claim if fails and in_order(knots) {
+    fails :repeated_too_often(knot) and repeats(knots, knot.value()) > degree + 1
+  }
+
   for i in degree + 1..knots.size {
+    proof if in_order(knots) and knots[i] == knots[i - degree - 1] {
+      run_repeats(knots, i - degree - 1, i, knots[i].value())
+    }
+
     if knots[i] == knots[i - degree - 1] { fail :repeated_too_often(knots[i]) }
   }
 }
@@ -79,4 +120,19 @@ fn BSpline.polynomial_on(self, span: Int) -> Polynomial {
   }
 
   blends[@degree]
+}
+
+// Between two knots at x, there are only knots at x.
+proof fn run_repeats(knots: [Fraction], first: Int, last: Int, x: Ratio) {
+  require in_order(knots), 0 <= first <= last < knots.size
+  require knots[first].value().same(x), knots[last].value().same(x)
+  claim repeats(knots, x) > last - first
+
+  prove every i in first..last + 1 { knots[i].value().same(x) } by {
+    ratio.same_is_both_ways(knots[first].value(), x)
+    ratio.same_is_both_ways(knots[last].value(), x)
+    ratio.same_is_both_ways(knots[i].value(), x)
+  }
+
+  prove repeats(knots[first..last + 1], x) == last + 1 - first
 }

@@ -76,7 +76,13 @@ pub fn Piecewise.has_domain_of(self, other: Piecewise) -> Bool {
 
 pub fn Piecewise.start(self) -> Fraction { @pieces[0].start }
 
+pub spec fn Piecewise.fits_degree(self, degree: Int) -> Bool {
+  every piece in @pieces { piece.polynomial.terms.size <= degree + 1 }
+}
+
 pub fn Piecewise.degree(self) -> Size {
+  claim @fits_degree(result) and not @fits_degree(result - 1)
+
   var degree = 0
   for piece in @pieces { degree = max(degree, piece.polynomial.degree()) }
   degree

@@ -61,3 +61,18 @@ test "a large number along the way isn't an overflow" {
   tiny = Fraction.whole(1).div(huge)
   expect line("0", huge).mul(line(tiny, "0")).coefficients() == ["0", "1/2", "0"]
 }
+
+test "a curve is scaled and offset by any amount" (sketch: Sketch) {
+  spline = sketch.spline()
+  amounts: List<Fraction> = ["-7/3", "0", "5/2"]
+  for amount in amounts {
+    scaled = spline.scaled(amount)
+    moved = spline.offset(amount)
+    for x in model.samples(4) {
+      expect model.value(scaled, x) == spline.at(x).mul(amount)
+      expect model.value(moved, x) == spline.at(x).add(amount)
+    }
+
+    expect model.is_simplest(scaled) and model.is_simplest(moved)
+  }
+}
