@@ -2,6 +2,7 @@
 
 import big { Integer }
 import ./forms { Pair, form_at }
+import ./formula { Formula, sum_at }
 import ./fraction { Fraction, exact_quotient }
 import ./ratio { Ratio, expanding_keeps_value, same_is_transitive, sum_over_common_bottom }
 
@@ -12,6 +13,22 @@ pub type Polynomial { pub readonly terms: List<Integer>, pub readonly denominato
 
 pub spec fn Polynomial.value(self, x: Ratio) -> Ratio {
   quotient_at(@terms, @denominator.value(), x)
+}
+
+pub spec fn Polynomial.formula(self) -> Formula {
+  claim every x: Ratio { result.value(x) == @value(x) } by { sums_agree(@terms, result.terms, x) }
+
+  formula_of(@terms, @denominator.value())
+}
+
+spec fn formula_of(terms: [Integer], denominator: Int) -> Formula {
+  opaque
+
+  require denominator > 0
+  claim result.denominator == denominator and result.terms.size == terms.size
+  claim every i in 0..terms.size { result.terms[i] == terms[i].value() }
+
+  Formula { terms: terms.map(term => term.value()), denominator }
 }
 
 spec fn quotient_at(terms: [Integer], denominator: Int, x: Ratio) -> Ratio {
@@ -173,22 +190,92 @@ pub fn Polynomial.mul(self, other: Polynomial) -> Polynomial {
 }
 
 pub fn Polynomial.derivative(self) -> Polynomial {
-  if @degree() == 0 { return Polynomial.constant("0") }
-  reduced(List.filled_by(@degree(), i => @terms[i + 1].mul_int(i + 1)), @denominator)
+  claim every x: Ratio { result.value(x).same(@formula().slope(x)) }
+
+  if @degree() == 0 { return Polynomial.constant(Fraction.whole(0)) }
+  var terms = List<Integer>()
+  for i in 0..@degree() {
+    invariant terms.size == i
+      and every k in 0..i { terms[k].value() == @formula().derivative().terms[k] }
+
+    terms.push(@terms[i + 1].mul_int(i + 1))
+  }
+
+  prove every x: Ratio {
+    quotient_at(terms, @denominator.value(), x) == @formula().slope(x)
+  } by {
+    sums_agree(terms, @formula().derivative().terms, x)
+  }
+
+  reduced(terms, @denominator)
 }
 
 // Returns the antiderivative that has this value at x.
 pub fn Polynomial.integral(self, x: Fraction, value: Fraction) -> Polynomial {
+  claim every y: Ratio { result.formula().slope(y).same(@value(y)) }
+  claim result.value(x.value()).same(value.value())
+
+  through_zero = @antiderivative()
+  reached = through_zero.at(x)
+  shift = value.sub(reached)
+  integral = through_zero.add(Polynomial.constant(shift))
+
+  prove every y: Ratio { integral.formula().slope(y).same(@value(y)) } by {
+    formula.shift_keeps_slope(integral.formula(), through_zero.formula(), shift.value(), y)
+    same_is_transitive(integral.formula().slope(y), through_zero.formula().slope(y), @value(y))
+  }
+
+  proof ratio.difference_adds_back(
+    value.value(),
+    reached.value(),
+    through_zero.value(x.value()),
+    shift.value(),
+    integral.value(x.value()),
+  )
+  integral
+}
+
+fn Polynomial.antiderivative(self) -> Polynomial {
+  claim every x: Ratio { result.formula().slope(x).same(@value(x)) }
+
   var factorial = Integer.from_int(1)
-  for n in 1..=@terms.size { factorial = factorial.mul_int(n) }
+  for n in 1..=@terms.size {
+    invariant factorial.value() > 0
+
+    factorial = factorial.mul_int(n)
+  }
 
   var terms = [Integer.from_int(0)].list()
   for i, term in @terms {
+    invariant terms.size == i + 1
+    invariant every k in 0..i {
+      (k + 1) * terms[k + 1].value() == @terms[k].value() * factorial.value()
+    }
+
     terms.push(term.mul(exact_quotient(factorial, Integer.from_int(i + 1))))
   }
 
-  through_zero = reduced(terms, @denominator.mul(factorial))
-  through_zero.add(Polynomial.constant(value.sub(through_zero.at(x))))
+  denominator = @denominator.mul(factorial)
+  antiderivative = reduced(terms, denominator)
+
+  spec unreduced = formula_of(terms, denominator.value())
+  prove unreduced.derivative().same(@formula()) by {
+    unfold unreduced.derivative().same(@formula())
+  }
+
+  prove every x: Ratio { antiderivative.formula().value(x).same(unreduced.value(x)) } by {
+    sums_agree(terms, unreduced.terms, x)
+  }
+
+  prove every x: Ratio { antiderivative.formula().slope(x).same(@value(x)) } by {
+    formula.same_values_same_terms(antiderivative.formula(), unreduced)
+    formula.same_terms_same_derivative(antiderivative.formula(), unreduced)
+    formula.same_terms_same_value(antiderivative.formula().derivative(), unreduced.derivative(), x)
+    formula.same_terms_same_value(unreduced.derivative(), @formula(), x)
+    same_is_transitive(antiderivative.formula().slope(x), unreduced.slope(x), @value(x))
+  }
+
+  antiderivative
 }
 
 // Returns how many times x is a root: 0 if the value there isn't zero, 1 if the value is but the
@@ -234,4 +321,13 @@ pub proof fn same_point_same_value(polynomial: Polynomial, x: Ratio, y: Ratio) {
 
   forms.is_homogeneous(polynomial.terms, Pair { n: x.top, d: x.bottom }, y.bottom)
   forms.is_homogeneous(polynomial.terms, Pair { n: y.top, d: y.bottom }, x.bottom)
+}
+
+proof fn sums_agree(terms: [Integer], numbers: [Int], x: Ratio) {
+  require terms.size == numbers.size, every i in 0..terms.size { numbers[i] == terms[i].value() }
+  decreases terms.size
+  claim form_at(terms, Pair { n: x.top, d: x.bottom }) == sum_at(numbers, x)
+
+  last = terms.size - 1
+  if last >= 0 { sums_agree(terms[..last], numbers[..last], x) }
 }

@@ -61,3 +61,43 @@ pub proof fn at_most_is_total(a: Ratio, b: Ratio) {
 pub proof fn same_is_both_ways(a: Ratio, b: Ratio) {
   claim a.same(b) == (a.at_most(b) and b.at_most(a))
 }
+
+pub proof fn same_carries_over(a: Ratio, like_a: Ratio, b: Ratio, like_b: Ratio) {
+  require a.same(like_a), b.same(like_b)
+  claim a.same(b) == like_a.same(like_b)
+
+  if a.same(b) {
+    same_is_transitive(like_a, a, b)
+    same_is_transitive(like_a, b, like_b)
+  }
+
+  if like_a.same(like_b) {
+    same_is_transitive(a, like_a, like_b)
+    same_is_transitive(a, like_b, b)
+  }
+}
+
+pub proof fn common_factor_cancels(a: Ratio, b: Ratio, factor: Int) {
+  require factor > 0
+  claim a.same(b) == (a.top * (b.bottom * factor) == b.top * (a.bottom * factor))
+}
+
+pub proof fn sums_are_same(a: Ratio, like_a: Ratio, b: Ratio, like_b: Ratio) {
+  require a.same(like_a), b.same(like_b)
+  claim a.plus(b).same(like_a.plus(like_b)) and a.minus(b).same(like_a.minus(like_b))
+}
+
+pub proof fn difference_adds_back(
+  a: Ratio,
+  b: Ratio,
+  like_b: Ratio,
+  difference: Ratio,
+  sum: Ratio,
+) {
+  require b.same(like_b), difference.same(a.minus(b)), sum.same(like_b.plus(difference))
+  claim sum.same(a)
+
+  sums_are_same(like_b, b, difference, a.minus(b))
+  same_is_transitive(sum, like_b.plus(difference), b.plus(a.minus(b)))
+  same_is_transitive(sum, b.plus(a.minus(b)), a)
+}
