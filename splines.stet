@@ -41,6 +41,14 @@ pub data Thinned { spline: Spline, error: Fraction }
 // The exact value that claims speak of, and that `at` returns.
 pub spec fn Spline.value(self, x: Ratio) -> Ratio { @curve.value(x) }
 
+// The slope of the polynomial that holds at x, by the power rule.
+pub spec fn Spline.slope(self, x: Ratio) -> Ratio { @curve.slope(x) }
+
+// The value that the curve comes to from the left.
+pub spec fn Spline.value_before(self, x: Ratio) -> Ratio { @curve.polynomial(:before, x).value(x) }
+
+pub spec fn Spline.is_continuous(self) -> Bool { @curve.is_continuous() }
+
 pub spec fn Spline.covers(self, x: Ratio) -> Bool {
   x.is_between(@curve.pieces[0].start.value(), @curve.end.value())
 }
@@ -197,6 +205,22 @@ pub fn Spline.simplified(self) -> Spline fails Problem {
 // Returns the part of the curve from `from` to `to`. If the curve jumps at `to`, the part ends with
 // the value before the jump.
 pub fn Spline.restricted(self, from: Fraction, to: Fraction) -> Spline fails Problem {
+  claim if not @covers(from.value()) or not @covers(to.value()) {
+    fails :outside_domain(_)
+  } else if to.value().at_most(from.value()) {
+    fails :empty_domain
+  } else {
+    succeeds or (fails :overflow(_) and assemble failed _)
+  }
+
+  claim if succeeds { result.start() == from and result.end() == to }
+  claim if succeeds { result.value(to.value()) == @value_before(to.value()) }
+  claim if succeeds {
+    every x: Ratio {
+      if from.value().at_most(x) and not to.value().at_most(x) { result.value(x) == @value(x) }
+    }
+  }
+
   @check_covers(from)
   @check_covers(to)
   if to.is_at_most(from) { fail :empty_domain }
@@ -283,22 +307,62 @@ pub fn Spline.derivative(self) -> Spline fails Problem {
 
 // Returns the derivative of each piece. Integrating that doesn't bring the jumps back.
 pub fn Spline.derivative_ignoring_jumps(self) -> Spline fails Problem {
+  claim succeeds or (fails :overflow(_) and assemble failed _)
+  claim if succeeds {
+    result.has_domain_of(self) and every x: Ratio { result.value(x).same(@slope(x)) }
+  }
+
   from_curve(@curve.derivative())
 }
 
 // Returns the antiderivative whose value at the start is `initial`.
 pub fn Spline.integral(self, initial: Fraction = "0") -> Spline fails Problem {
+  claim succeeds or (fails :overflow(_) and assemble failed _)
+  claim if succeeds { result.has_domain_of(self) and result.is_continuous() }
+  claim if succeeds { result.value(@start().value()).same(initial.value()) }
+  claim if succeeds {
+    every x: Ratio { result.slope(x).same(@value(x)) }
+  }
+
   from_curve(@curve.integral(initial))
 }
 
 // Returns the definite integral from `from` to `to`. Swapping them changes its sign.
 pub fn Spline.integral_over(self, from: Fraction, to: Fraction) -> Fraction fails Problem {
+  claim succeeds == (@covers(from.value()) and @covers(to.value()))
+  claim if succeeds and from == to { result.value().top == 0 }
+  claim if succeeds and from != to {
+    any integral: Piecewise {
+      integral.is_integral_of(@curve, from.value(), to.value())
+        and result.value().same(integral.value(to.value()).minus(integral.value(from.value())))
+    }
+  }
+
   @check_covers(from)
   @check_covers(to)
-  if from == to { return "0" }
+  if from == to { return Fraction.whole(0) }
 
   integral = @curve.restricted(from.min(to), from.max(to)).integral("0")
-  integral.at(to).sub(integral.at(from))
+  first = integral.at(from)
+  last = integral.at(to)
+  area = last.sub(first)
+
+  prove integral.is_integral_of(@curve, from.value(), to.value())
+  proof {
+    ratio.sums_are_same(
+      last.value(),
+      integral.value(to.value()),
+      first.value(),
+      integral.value(from.value()),
+    )
+    ratio.same_is_transitive(
+      area.value(),
+      last.value().minus(first.value()),
+      integral.value(to.value()).minus(integral.value(from.value())),
+    )
+  }
+
+  area
 }
 
 // Returns bounds that the curve stays within from `from` to `to`, including both. With a slack,

@@ -33,7 +33,7 @@ pub fn over(curve: Piecewise, from: Fraction, to: Fraction, slack: Fraction?) ->
         curve.value(x) == polynomial.value(x)
       }
     } by {
-      piecewise.value_is_of_piece(curve.pieces, index, x)
+      piecewise.piece_holds(curve.pieces, index, :after, x)
     }
 
     if is_last { return bounds }

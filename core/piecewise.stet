@@ -1,7 +1,7 @@
 // Curves as lists of polynomials, which is the form that they're evaluated and combined in.
 
 import ./fraction { Fraction }
-import ./polynomial { Polynomial }
+import ./polynomial { Polynomial, same_point_same_value }
 import ./ratio { Ratio, at_most_is_transitive }
 
 // A piece holds from its start up to, but not at, the start of the next.
@@ -18,13 +18,50 @@ pub data Joint { at: Fraction, smoothness: Int }
 
 pub type Operation = add | sub | mul
 
+// The two sides of a point. They only differ where a piece starts.
+pub spec type Side = before | after
+
 pub spec fn Piecewise.value(self, x: Ratio) -> Ratio { value_of(@pieces, x) }
 
-// The value of the last piece that has started by x, or of the first if none has.
+pub spec fn Piecewise.slope(self, x: Ratio) -> Ratio { @polynomial(:after, x).formula().slope(x) }
+
+pub spec fn Piecewise.polynomial(self, side: Side, x: Ratio) -> Polynomial {
+  polynomial_of(@pieces, side, x)
+}
+
+pub spec fn Piecewise.is_continuous(self) -> Bool {
+  every x: Ratio {
+    @polynomial(:before, x).value(x).same(@polynomial(:after, x).value(x))
+  }
+}
+
+// Says whether this curve is continuous, and has the other's values for its slopes between a and b.
+pub spec fn Piecewise.is_integral_of(self, other: Piecewise, a: Ratio, b: Ratio) -> Bool {
+  @is_continuous() and every x: Ratio {
+    if a.at_most(x) != b.at_most(x) { @slope(x).same(other.value(x)) }
+  }
+}
+
 spec fn value_of(pieces: [Piece], x: Ratio) -> Ratio {
-  last = pieces.last() else return Ratio { top: 0, bottom: 1 }
-  if pieces.size == 1 or last.start.value().at_most(x) { return last.polynomial.value(x) }
-  value_of(pieces[..pieces.size - 1], x)
+  require pieces.size > 0
+
+  polynomial_of(pieces, :after, x).value(x)
+}
+
+// The polynomial of the last piece that has started on that side of x, or of the first if none has.
+spec fn polynomial_of(pieces: [Piece], side: Side, x: Ratio) -> Polynomial {
+  require pieces.size > 0
+
+  last = pieces.size - 1
+  if last == 0 or pieces[last].has_started(side, x) { return pieces[last].polynomial }
+  polynomial_of(pieces[..last], side, x)
+}
+
+pub spec fn Piece.has_started(self, side: Side, x: Ratio) -> Bool {
+  match side {
+    :before => not x.at_most(@start.value())
+    :after => @start.value().at_most(x)
+  }
 }
 
 spec fn in_order(pieces: [Piece]) -> Bool {
@@ -46,12 +83,21 @@ pub fn Piecewise.new(take pieces: List<Piece>, end: Fraction) -> Piecewise {
 
 // Merges neighbors that are the same polynomial, after which `==` compares curves.
 pub fn Piecewise.merged(self) -> Piecewise {
-  claim every x: Ratio { result.value(x) == @value(x) }
+  claim every x: Ratio { result.polynomial(:before, x) == @polynomial(:before, x) }
+  claim every x: Ratio { result.polynomial(:after, x) == @polynomial(:after, x) }
   claim result.has_domain_of(self)
 
   var kept = [@pieces[0]].list()
   for i in 1..@pieces.size {
-    invariant every x: Ratio { value_of(kept, x) == value_of(@pieces[..i], x) }
+    invariant kept.size > 0 and kept[kept.size - 1].polynomial == @pieces[i - 1].polynomial
+    invariant kept[kept.size - 1].start.value().at_most(@pieces[i - 1].start.value())
+    invariant every x: Ratio {
+      polynomial_of(kept, :before, x) == polynomial_of(@pieces[..i], :before, x)
+    }
+
+    invariant every x: Ratio {
+      polynomial_of(kept, :after, x) == polynomial_of(@pieces[..i], :after, x)
+    }
 
     piece = @pieces[i]
     spec previous = kept[kept.size - 1].start.value()
@@ -92,7 +138,7 @@ pub fn Piecewise.covers(self, x: Fraction) -> Bool { @start().is_at_most(x) and 
 
 // Returns the index of the piece that holds at x, or of the nearest one if x is outside the curve.
 pub fn Piecewise.index_at(self, x: Fraction) -> Int {
-  claim 0 <= result < @pieces.size and holds_at(@pieces, result, x.value())
+  claim 0 <= result < @pieces.size and holds_at(@pieces, result, :after, x.value())
 
   var low = 0, high = @pieces.size
   while high - low > 1 {
@@ -107,28 +153,65 @@ pub fn Piecewise.index_at(self, x: Fraction) -> Int {
   low
 }
 
-spec fn holds_at(pieces: [Piece], index: Int, x: Ratio) -> Bool {
+pub spec fn holds_at(pieces: [Piece], index: Int, side: Side, x: Ratio) -> Bool {
   require 0 <= index < pieces.size
 
-  (index == 0 or pieces[index].start.value().at_most(x))
-    and (index == pieces.size - 1 or not pieces[index + 1].start.value().at_most(x))
+  (index == 0 or pieces[index].has_started(side, x))
+    and (index == pieces.size - 1 or not pieces[index + 1].has_started(side, x))
+}
+
+pub spec fn index_of(pieces: [Piece], side: Side, x: Ratio) -> Int {
+  opaque
+
+  require pieces.size > 0
+  claim 0 <= result < pieces.size and holds_at(pieces, result, side, x)
+  claim pieces[result].polynomial == polynomial_of(pieces, side, x)
+
+  last = pieces.size - 1
+  if last == 0 or pieces[last].has_started(side, x) {
+    last
+  } else {
+    index_of(pieces[..last], side, x)
+  }
 }
 
 pub fn Piecewise.at(self, x: Fraction) -> Fraction {
   claim result.value().same(@value(x.value()))
 
   index = @index_at(x)
-  proof value_is_of_piece(@pieces, index, x.value())
+  proof piece_holds(@pieces, index, :after, x.value())
   @pieces[index].polynomial.at(x)
 }
 
 // Returns the part from `from` to `to`, which have to be in the domain and in order. A piece that
 // starts at `to` is left out.
 pub fn Piecewise.restricted(self, from: Fraction, to: Fraction) -> Piecewise {
-  var pieces = copy @pieces[@index_at(from)..@index_at(to) + 1]
+  claim result.pieces[0].start == from and result.end == to
+  claim every x: Ratio {
+    if from.value().at_most(x) and not to.value().at_most(x) {
+      result.polynomial(:after, x) == @polynomial(:after, x)
+    }
+  }
+
+  claim result.polynomial(:after, to.value()) == @polynomial(:before, to.value())
+
+  first = @index_at(from)
+  last = @index_at(to)
+  var pieces = copy @pieces[first..if @pieces[last].start == to { last } else { last + 1 }]
   pieces[0].start = from
-  pieces.retain(piece => piece.start != to)
-  Piecewise.new(pieces, to)
+  part = Piecewise.new(pieces, to)
+
+  prove every x: Ratio {
+    if from.value().at_most(x) and not to.value().at_most(x) {
+      part.polynomial(:after, x) == @polynomial(:after, x)
+    }
+  } by {
+    piece_holds(@pieces, first + index_of(part.pieces, :after, x), :after, x)
+  }
+
+  proof piece_holds(part.pieces, part.pieces.size - 1, :after, to.value())
+  proof piece_holds(@pieces, first + part.pieces.size - 1, :before, to.value())
+  part
 }
 
 // Returns where the piece at this index gives way to the next, or where the curve ends.
@@ -138,21 +221,79 @@ pub fn Piecewise.end_of(self, index: Int) -> Fraction {
 
 // Differentiates each piece by itself.
 pub fn Piecewise.derivative(self) -> Piecewise {
-  pieces =
-    @pieces.map(piece => Piece { start: piece.start, polynomial: piece.polynomial.derivative() })
+  claim result.has_domain_of(self) and every x: Ratio { result.value(x).same(@slope(x)) }
+
+  var pieces = List<Piece>()
+  for i, piece in @pieces {
+    invariant pieces.size == i and every k in 0..i { pieces[k].start == @pieces[k].start }
+    invariant every k in 0..i {
+      every x: Ratio {
+        pieces[k].polynomial.value(x).same(@pieces[k].polynomial.formula().slope(x))
+      }
+    }
+
+    pieces.push(Piece { start: piece.start, polynomial: piece.polynomial.derivative() })
+  }
+
+  prove every x: Ratio { value_of(pieces, x).same(@slope(x)) } by {
+    piece_holds(pieces, index_of(@pieces, :after, x), :after, x)
+  }
+
   Piecewise.new(pieces, @end)
 }
 
 // Returns the continuous antiderivative that starts at `initial`.
 pub fn Piecewise.integral(self, initial: Fraction) -> Piecewise {
+  claim result.has_domain_of(self) and result.is_continuous()
+  claim every x: Ratio { result.slope(x).same(@value(x)) }
+  claim result.value(@pieces[0].start.value()).same(initial.value())
+
   var pieces = List<Piece>(), reached = initial
   for index, piece in @pieces {
+    invariant pieces.size == index and every k in 0..index { pieces[k].start == @pieces[k].start }
+    invariant every k in 0..index {
+      every x: Ratio {
+        pieces[k].polynomial.formula().slope(x).same(@pieces[k].polynomial.value(x))
+      }
+    }
+
+    invariant every k in 1..index { pieces[k - 1].meets(pieces[k]) }
+    invariant if index == 0 {
+      reached == initial
+    } else {
+      pieces[0].polynomial.value(@pieces[0].start.value()).same(initial.value())
+    }
+
+    invariant if 0 < index < @pieces.size {
+      reached.value().same(pieces[index - 1].polynomial.value(@pieces[index].start.value()))
+    }
+
     polynomial = piece.polynomial.integral(piece.start, reached)
+    proof if index > 0 {
+      ratio.same_is_transitive(
+        polynomial.value(piece.start.value()),
+        reached.value(),
+        pieces[index - 1].polynomial.value(piece.start.value()),
+      )
+    }
+
     reached = polynomial.at(@end_of(index))
     pieces.push(Piece { start: piece.start, polynomial })
   }
 
-  Piecewise.new(pieces, @end)
+  integral = Piecewise.new(pieces, @end)
+  proof meeting_pieces_are_continuous(integral)
+  proof piece_holds(integral.pieces, 0, :after, @pieces[0].start.value())
+  prove every x: Ratio { integral.slope(x).same(@value(x)) } by {
+    piece_holds(integral.pieces, index_of(@pieces, :after, x), :after, x)
+  }
+
+  integral
+}
+
+spec fn Piece.meets(self, next: Piece) -> Bool {
+  opaque
+  @polynomial.value(next.start.value()).same(next.polynomial.value(next.start.value()))
 }
 
 // The curve has to be merged.
@@ -228,23 +369,64 @@ pub spec fn Operation.exact(self, left: Ratio, right: Ratio) -> Ratio {
   }
 }
 
-pub proof fn value_is_of_piece(pieces: [Piece], index: Int, x: Ratio) {
-  require in_order(pieces), 0 <= index < pieces.size, holds_at(pieces, index, x)
+pub proof fn piece_holds(pieces: [Piece], index: Int, side: Side, x: Ratio) {
+  require in_order(pieces), 0 <= index < pieces.size, holds_at(pieces, index, side, x)
   decreases pieces.size
-  claim value_of(pieces, x) == pieces[index].polynomial.value(x)
+  claim polynomial_of(pieces, side, x) == pieces[index].polynomial
 
   last = pieces.size - 1
   if index < last {
     starts_rise(pieces, index + 1, last)
 
-    value_is_of_piece(pieces[..last], index, x)
+    piece_holds(pieces[..last], index, side, x)
   }
 }
 
-proof fn starts_rise(pieces: [Piece], i: Int, j: Int) {
+// Where the two sides of x have different pieces, the second one starts at x.
+pub proof fn sides_meet_at_start(pieces: [Piece], x: Ratio) {
+  require pieces.size > 0, in_order(pieces)
+
+  spec before = index_of(pieces, :before, x)
+  spec after = index_of(pieces, :after, x)
+
+  claim before == after or (before + 1 == after and pieces[after].start.value().same(x))
+
+  if before > after { starts_rise(pieces, after + 1, before) }
+  if before < after {
+    starts_rise(pieces, before + 1, after)
+    if before + 1 < after { starts_rise(pieces, before + 1, after - 1) }
+    ratio.same_is_both_ways(pieces[after].start.value(), x)
+  }
+}
+
+pub proof fn starts_rise(pieces: [Piece], i: Int, j: Int) {
   require in_order(pieces), 0 <= i <= j < pieces.size
   decreases j
   claim pieces[i].start.value().at_most(pieces[j].start.value())
 
   if i < j { starts_rise(pieces, i, j - 1) }
+}
+
+proof fn meeting_pieces_are_continuous(curve: Piecewise) {
+  require every k in 1..curve.pieces.size { curve.pieces[k - 1].meets(curve.pieces[k]) }
+  claim curve.is_continuous()
+
+  prove every x: Ratio {
+    curve.polynomial(:before, x).value(x).same(curve.polynomial(:after, x).value(x))
+  } by {
+    sides_meet_at_start(curve.pieces, x)
+    before = curve.pieces[index_of(curve.pieces, :before, x)]
+    after = curve.pieces[index_of(curve.pieces, :after, x)]
+    start = after.start.value()
+    if start.same(x) {
+      same_point_same_value(before.polynomial, start, x)
+      same_point_same_value(after.polynomial, start, x)
+      ratio.same_carries_over(
+        before.polynomial.value(start),
+        before.polynomial.value(x),
+        after.polynomial.value(start),
+        after.polynomial.value(x),
+      )
+    }
+  }
 }
