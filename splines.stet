@@ -47,6 +47,11 @@ pub spec fn Spline.slope(self, x: Ratio) -> Ratio { @curve.slope(x) }
 // The value that the curve comes to from the left.
 pub spec fn Spline.value_before(self, x: Ratio) -> Ratio { @curve.polynomial(:before, x).value(x) }
 
+// Says whether the two sides of x have the same value, and the same derivatives up to this order.
+pub spec fn Spline.is_smooth_at(self, x: Ratio, order: Int) -> Bool {
+  @curve.is_smooth_at(x, order)
+}
+
 pub spec fn Spline.is_continuous(self) -> Bool { @curve.is_continuous() }
 
 pub spec fn Spline.covers(self, x: Ratio) -> Bool {
@@ -148,7 +153,28 @@ pub fn Spline.at(self, x: Fraction) -> Fraction fails Problem {
 // Lists the points where the curve changes from one polynomial to another, in order, and how smooth
 // it really is there. That may be smoother than its knots promise, and a knot that doesn't matter
 // isn't listed.
-pub fn Spline.joints(self) -> List<Joint> { @curve.joints() }
+pub fn Spline.joints(self) -> List<Joint> {
+  claim every joint in result {
+    @is_smooth_at(joint.at.value(), joint.smoothness)
+      and not @is_smooth_at(joint.at.value(), joint.smoothness + 1)
+  }
+
+  // None is left out.
+  claim every x: Ratio {
+    @curve.polynomial(:before, x) == @curve.polynomial(:after, x)
+      or any joint in result { joint.at.value().same(x) }
+  } by {
+    piecewise.sides_meet_at_start(@curve.pieces, x)
+    after = piecewise.index_of(@curve.pieces, :after, x)
+    if piecewise.index_of(@curve.pieces, :before, x) != after {
+      prove result[after - 1].at.value().same(x)
+    }
+  }
+
+  claim every i in 1..result.size { not result[i].at.value().at_most(result[i - 1].at.value()) }
+
+  @curve.joints()
+}
 
 // Says whether two curves have the same domain and values, whatever their knots and degrees.
 pub fn Spline.is_same_curve(self, other: Spline) -> Bool { @curve == other.curve }
@@ -301,7 +327,19 @@ pub fn Spline.offset(self, amount: Fraction) -> Spline fails Problem {
 // Returns the derivative, which jumps wherever the curve has a corner. It fails if the curve itself
 // jumps, since the slope there is infinite.
 pub fn Spline.derivative(self) -> Spline fails Problem {
-  if @joints().first_where(joint => joint.smoothness < 0) is some(jump) { fail :jump(jump.at) }
+  claim if @is_continuous() {
+    succeeds or (fails :overflow(_) and assemble failed _)
+  } else {
+    fails :jump(at) and not @is_smooth_at(at.value(), 0)
+  }
+
+  claim if succeeds {
+    result.has_domain_of(self) and every x: Ratio { result.value(x).same(@slope(x)) }
+  }
+
+  joints = @curve.joints()
+  proof piecewise.only_jumps_break_continuity(@curve, joints)
+  if joints.first_where(joint => joint.smoothness < 0) is some(jump) { fail :jump(jump.at) }
   @derivative_ignoring_jumps()
 }
 

@@ -32,6 +32,18 @@ pub spec fn Formula.derivative(self) -> Formula {
 
 pub spec fn Formula.slope(self, x: Ratio) -> Ratio { @derivative().value(x) }
 
+pub spec fn Formula.derived(self, order: Int) -> Formula {
+  claim result.denominator == @denominator
+  claim if order >= 0 { result.terms.size == max(@terms.size - order, 0) }
+
+  if order <= 0 { self } else { @derived(order - 1).derivative() }
+}
+
+// Says whether two formulas have the same value at x, and the same derivatives up to this order.
+pub spec fn Formula.agrees(self, other: Formula, x: Ratio, order: Int) -> Bool {
+  every k in 0..order + 1 { @derived(k).value(x).same(other.derived(k).value(x)) }
+}
+
 pub spec fn Formula.term(self, i: Int) -> Int {
   if 0 <= i < @terms.size { @terms[i] } else { 0 }
 }
@@ -109,40 +121,49 @@ pub proof fn values_compare_by_sums(a: Formula, b: Formula, x: Ratio) {
   )
 }
 
-// The terms of a - b, over the product of their denominators.
-spec fn gap(a: Formula, b: Formula) -> [Int] {
-  size = max(a.terms.size, b.terms.size)
-  mixed(b.denominator, a.padded(size).terms, -a.denominator, b.padded(size).terms)
+spec fn Formula.minus(self, other: Formula) -> Formula {
+  size = max(@terms.size, other.terms.size)
+  Formula {
+    terms: mixed(other.denominator, @padded(size).terms, -@denominator, other.padded(size).terms),
+    denominator: @denominator * other.denominator,
+  }
 }
 
-proof fn values_agree_at_roots_of_gap(a: Formula, b: Formula, x: Ratio) {
-  claim a.value(x).same(b.value(x)) == (sum_at(gap(a, b), x) == 0)
+proof fn difference_has_value(a: Formula, b: Formula, x: Ratio) {
+  claim a.minus(b).value(x).same(a.value(x).minus(b.value(x)))
+  claim a.value(x).same(b.value(x)) == (sum_at(a.minus(b).terms, x) == 0)
 
   size = max(a.terms.size, b.terms.size)
   left = a.padded(size)
   right = b.padded(size)
-  sums_are_linear(gap(a, b), b.denominator, left.terms, -a.denominator, right.terms, x)
-  values_compare_by_sums(left, right, x)
+  sums_are_linear(a.minus(b).terms, b.denominator, left.terms, -a.denominator, right.terms, x)
+  prove a.minus(b).value(x).same(left.value(x).minus(right.value(x)))
   padding_keeps_value(a, size, x)
   padding_keeps_value(b, size, x)
-  ratio.same_carries_over(left.value(x), a.value(x), right.value(x), b.value(x))
+  ratio.sums_are_same(left.value(x), a.value(x), right.value(x), b.value(x))
+  ratio.same_is_transitive(
+    a.minus(b).value(x),
+    left.value(x).minus(right.value(x)),
+    a.value(x).minus(b.value(x)),
+  )
+  ratio.zero_difference(a.minus(b).value(x), a.value(x), b.value(x))
 }
 
 pub proof fn same_terms_same_value(a: Formula, b: Formula, x: Ratio) {
   require a.same(b)
   claim a.value(x).same(b.value(x))
 
-  values_agree_at_roots_of_gap(a, b, x)
-  zeros_add_nothing(gap(a, b), 0, x)
+  difference_has_value(a, b, x)
+  zeros_add_nothing(a.minus(b).terms, 0, x)
 }
 
 pub proof fn same_values_same_terms(a: Formula, b: Formula) {
   require every x: Ratio { a.value(x).same(b.value(x)) }
   claim a.same(b)
 
-  prove every x: Ratio { sum_at(gap(a, b), x) == 0 } by { values_agree_at_roots_of_gap(a, b, x) }
+  prove every x: Ratio { sum_at(a.minus(b).terms, x) == 0 } by { difference_has_value(a, b, x) }
 
-  only_zero_is_always_zero(gap(a, b))
+  only_zero_is_always_zero(a.minus(b).terms)
 }
 
 // If the sum is zero at 1/d, then d divides the highest term. Only zero is divisible by every d.
@@ -182,40 +203,99 @@ pub proof fn same_terms_same_derivative(a: Formula, b: Formula) {
   }
 }
 
+pub proof fn same_values_same_slope(a: Formula, b: Formula, x: Ratio) {
+  require every y: Ratio { a.value(y).same(b.value(y)) }
+  claim a.slope(x).same(b.slope(x))
+
+  same_values_same_terms(a, b)
+  same_terms_same_derivative(a, b)
+  same_terms_same_value(a.derivative(), b.derivative(), x)
+}
+
+proof fn slopes_subtract(change: Formula, a: Formula, b: Formula, x: Ratio) {
+  require every y: Ratio { change.value(y).same(a.value(y).minus(b.value(y))) }
+  claim change.slope(x).same(a.slope(x).minus(b.slope(x)))
+
+  prove every y: Ratio { change.value(y).same(a.minus(b).value(y)) } by {
+    difference_has_value(a, b, y)
+    ratio.same_is_transitive(change.value(y), a.value(y).minus(b.value(y)), a.minus(b).value(y))
+  }
+
+  same_values_same_slope(change, a.minus(b), x)
+  slopes = a.derivative().minus(b.derivative())
+  prove every i in 0..slopes.terms.size { a.minus(b).derivative().terms[i] == slopes.terms[i] } by {
+    prove a.derivative().term(i) == (i + 1) * a.term(i + 1)
+    prove b.derivative().term(i) == (i + 1) * b.term(i + 1)
+  }
+
+  prove a.minus(b).derivative() == slopes
+  difference_has_value(a.derivative(), b.derivative(), x)
+  ratio.same_is_transitive(change.slope(x), slopes.value(x), a.slope(x).minus(b.slope(x)))
+}
+
+pub proof fn derivatives_subtract(change: Formula, a: Formula, b: Formula, order: Int) {
+  require every x: Ratio { change.value(x).same(a.value(x).minus(b.value(x))) }
+  decreases order
+  claim every x: Ratio {
+    change.derived(order).value(x).same(a.derived(order).value(x).minus(b.derived(order).value(x)))
+  }
+
+  if order > 0 {
+    derivatives_subtract(change, a, b, order - 1)
+    prove every x: Ratio {
+      change.derived(order)
+        .value(x)
+        .same(a.derived(order).value(x).minus(b.derived(order).value(x)))
+    } by {
+      slopes_subtract(change.derived(order - 1), a.derived(order - 1), b.derived(order - 1), x)
+    }
+  }
+}
+
 // Adding a constant doesn't change a slope.
 pub proof fn shift_keeps_slope(shifted: Formula, formula: Formula, shift: Ratio, x: Ratio) {
-  require formula.terms.size > 0
   require every y: Ratio { shifted.value(y).same(formula.value(y).plus(shift)) }
   claim shifted.slope(x).same(formula.slope(x))
 
-  size = formula.terms.size
-  one = Formula { terms: [1], denominator: 1 }.padded(size)
-  sum = Formula {
-    terms: mixed(shift.bottom, formula.terms, shift.top * formula.denominator, one.terms),
-    denominator: formula.denominator * shift.bottom,
+  level = Formula { terms: [shift.top], denominator: shift.bottom }
+  prove every y: Ratio {
+    level.value(y).same(shifted.value(y).minus(formula.value(y)))
+  } by {
+    prove level.value(y) == shift
+    prove shifted.value(y).same(formula.value(y).plus(shift))
   }
 
-  prove every y: Ratio { shifted.value(y).same(sum.value(y)) } by {
-    sums_are_linear(
-      sum.terms,
-      shift.bottom,
-      formula.terms,
-      shift.top * formula.denominator,
-      one.terms,
-      y,
+  slopes_subtract(level, shifted, formula, x)
+  ratio.zero_difference(level.slope(x), shifted.slope(x), formula.slope(x))
+}
+
+proof fn same_point_same_sum(terms: [Int], x: Ratio, y: Ratio) {
+  require x.same(y)
+  decreases terms.size
+  claim sum_at(terms, x) * y.bottom.power(terms.size - 1)
+    == sum_at(terms, y) * x.bottom.power(terms.size - 1)
+
+  last = terms.size - 1
+  if last > 0 {
+    same_point_same_sum(terms[..last], x, y)
+    power_of_product(x.top, y.bottom, last)
+    power_of_product(y.top, x.bottom, last)
+  }
+}
+
+// Agreement doesn't depend on how the point is written.
+pub proof fn same_point_agrees(a: Formula, b: Formula, x: Ratio, y: Ratio, order: Int) {
+  require x.same(y), a.agrees(b, x, order)
+  claim a.agrees(b, y, order)
+
+  prove every k in 0..order + 1 { a.derived(k).value(y).same(b.derived(k).value(y)) } by {
+    same_point_same_sum(a.derived(k).terms, x, y)
+    same_point_same_sum(b.derived(k).terms, x, y)
+    ratio.same_carries_over(
+      a.derived(k).value(x),
+      a.derived(k).value(y),
+      b.derived(k).value(x),
+      b.derived(k).value(y),
     )
-    zeros_add_nothing(one.terms, 1, y)
-    prove sum_at(one.terms[..1], y) == 1
-    prove sum.value(y) == formula.value(y).plus(shift)
   }
-
-  same_values_same_terms(shifted, sum)
-  same_terms_same_derivative(shifted, sum)
-  prove sum.derivative().same(formula.derivative()) by {
-    unfold sum.derivative().same(formula.derivative())
-  }
-
-  same_terms_same_value(shifted.derivative(), sum.derivative(), x)
-  same_terms_same_value(sum.derivative(), formula.derivative(), x)
-  ratio.same_is_transitive(shifted.slope(x), sum.slope(x), formula.slope(x))
 }

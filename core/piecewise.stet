@@ -1,7 +1,8 @@
 // Curves as lists of polynomials, which is the form that they're evaluated and combined in.
 
+import ./formula
 import ./fraction { Fraction }
-import ./polynomial { Polynomial, same_point_same_value }
+import ./polynomial { Polynomial }
 import ./ratio { Ratio, at_most_is_transitive }
 
 // A piece holds from its start up to, but not at, the start of the next.
@@ -27,6 +28,11 @@ pub spec fn Piecewise.slope(self, x: Ratio) -> Ratio { @polynomial(:after, x).fo
 
 pub spec fn Piecewise.polynomial(self, side: Side, x: Ratio) -> Polynomial {
   polynomial_of(@pieces, side, x)
+}
+
+// Says whether the two sides of x have the same value, and the same derivatives up to this order.
+pub spec fn Piecewise.is_smooth_at(self, x: Ratio, order: Int) -> Bool {
+  @polynomial(:before, x).formula().agrees(@polynomial(:after, x).formula(), x, order)
 }
 
 pub spec fn Piecewise.is_continuous(self) -> Bool {
@@ -257,7 +263,7 @@ pub fn Piecewise.integral(self, initial: Fraction) -> Piecewise {
       }
     }
 
-    invariant every k in 1..index { pieces[k - 1].meets(pieces[k]) }
+    invariant every k in 1..index { pieces[k - 1].meets(pieces[k], 0) }
     invariant if index == 0 {
       reached == initial
     } else {
@@ -282,7 +288,7 @@ pub fn Piecewise.integral(self, initial: Fraction) -> Piecewise {
   }
 
   integral = Piecewise.new(pieces, @end)
-  proof meeting_pieces_are_continuous(integral)
+  prove every x: Ratio { integral.is_smooth_at(x, 0) } by { is_as_smooth_as_pieces(integral, x, 0) }
   proof piece_holds(integral.pieces, 0, :after, @pieces[0].start.value())
   prove every x: Ratio { integral.slope(x).same(@value(x)) } by {
     piece_holds(integral.pieces, index_of(@pieces, :after, x), :after, x)
@@ -291,18 +297,40 @@ pub fn Piecewise.integral(self, initial: Fraction) -> Piecewise {
   integral
 }
 
-spec fn Piece.meets(self, next: Piece) -> Bool {
+pub spec fn Piece.meets(self, next: Piece, order: Int) -> Bool {
   opaque
-  @polynomial.value(next.start.value()).same(next.polynomial.value(next.start.value()))
+  @polynomial.formula().agrees(next.polynomial.formula(), next.start.value(), order)
 }
 
 // The curve has to be merged.
 pub fn Piecewise.joints(self) -> List<Joint> {
-  List.filled_by(@pieces.size - 1, i => {
-    after = @pieces[i + 1]
-    change = after.polynomial.sub(@pieces[i].polynomial)
-    Joint { at: after.start, smoothness: change.root_multiplicity(after.start) - 1 }
-  })
+  claim result.size == @pieces.size - 1
+  claim every i, joint in result { joint.at == @pieces[i + 1].start and @has_joint(joint) }
+
+  var joints = List<Joint>()
+  for i in 1..@pieces.size {
+    invariant joints.size == i - 1
+    invariant every k, joint in joints { joint.at == @pieces[k + 1].start and @has_joint(joint) }
+
+    at = @pieces[i].start
+    joint = Joint { at, smoothness: @pieces[i - 1].polynomial.contact(@pieces[i].polynomial, at) }
+    prove @has_joint(joint) by {
+      piece_holds(@pieces, i - 1, :before, at.value())
+      piece_holds(@pieces, i, :after, at.value())
+    }
+
+    joints.push(joint)
+  }
+
+  joints
+}
+
+// Says whether the curve is just as smooth there as the joint says, and no smoother.
+pub spec fn Piecewise.has_joint(self, joint: Joint) -> Bool {
+  opaque
+  joint.smoothness >= -1
+    and @is_smooth_at(joint.at.value(), joint.smoothness)
+    and not @is_smooth_at(joint.at.value(), joint.smoothness + 1)
 }
 
 // Adds, subtracts or multiplies two curves. The result has a piece wherever either of them starts
@@ -407,26 +435,68 @@ pub proof fn starts_rise(pieces: [Piece], i: Int, j: Int) {
   if i < j { starts_rise(pieces, i, j - 1) }
 }
 
-proof fn meeting_pieces_are_continuous(curve: Piecewise) {
-  require every k in 1..curve.pieces.size { curve.pieces[k - 1].meets(curve.pieces[k]) }
-  claim curve.is_continuous()
+// A curve is as smooth at x as the pieces that meet there, and smooth to any order if none do.
+pub proof fn is_as_smooth_as_pieces(curve: Piecewise, x: Ratio, order: Int) {
+  require every k in 1..curve.pieces.size {
+    if curve.pieces[k].start.value().same(x) { curve.pieces[k - 1].meets(curve.pieces[k], order) }
+  }
 
-  prove every x: Ratio {
-    curve.polynomial(:before, x).value(x).same(curve.polynomial(:after, x).value(x))
+  claim curve.is_smooth_at(x, order)
+
+  sides_meet_at_start(curve.pieces, x)
+  before = index_of(curve.pieces, :before, x)
+  after = index_of(curve.pieces, :after, x)
+  if before != after {
+    unfold curve.pieces[before].meets(curve.pieces[after], order)
+    formula.same_point_agrees(
+      curve.pieces[before].polynomial.formula(),
+      curve.pieces[after].polynomial.formula(),
+      curve.pieces[after].start.value(),
+      x,
+      order,
+    )
+  }
+}
+
+// Agreement doesn't depend on how the point is written, and nor do the pieces on its two sides.
+pub proof fn same_point_is_smooth(curve: Piecewise, x: Ratio, y: Ratio, order: Int) {
+  require x.same(y), curve.is_smooth_at(x, order)
+  claim curve.is_smooth_at(y, order)
+
+  ratio.same_is_both_ways(x, y)
+  piece_holds(curve.pieces, index_of(curve.pieces, :before, x), :before, y)
+  piece_holds(curve.pieces, index_of(curve.pieces, :after, x), :after, y)
+  formula.same_point_agrees(
+    curve.polynomial(:before, x).formula(),
+    curve.polynomial(:after, x).formula(),
+    x,
+    y,
+    order,
+  )
+}
+
+// A curve is continuous just if none of its joints is a jump.
+pub proof fn only_jumps_break_continuity(curve: Piecewise, joints: [Joint]) {
+  require joints.size == curve.pieces.size - 1
+  require every i, joint in joints {
+    joint.at == curve.pieces[i + 1].start and curve.has_joint(joint)
+  }
+
+  claim curve.is_continuous() == every joint in joints { joint.smoothness >= 0 }
+
+  prove every joint in joints {
+    curve.is_smooth_at(joint.at.value(), 0) == (joint.smoothness >= 0)
   } by {
-    sides_meet_at_start(curve.pieces, x)
-    before = curve.pieces[index_of(curve.pieces, :before, x)]
-    after = curve.pieces[index_of(curve.pieces, :after, x)]
-    start = after.start.value()
-    if start.same(x) {
-      same_point_same_value(before.polynomial, start, x)
-      same_point_same_value(after.polynomial, start, x)
-      ratio.same_carries_over(
-        before.polynomial.value(start),
-        before.polynomial.value(x),
-        after.polynomial.value(start),
-        after.polynomial.value(x),
-      )
+    unfold curve.has_joint(joint)
+  }
+
+  if every joint in joints { joint.smoothness >= 0 } {
+    prove every x: Ratio { curve.is_smooth_at(x, 0) } by {
+      sides_meet_at_start(curve.pieces, x)
+      after = index_of(curve.pieces, :after, x)
+      if index_of(curve.pieces, :before, x) != after {
+        same_point_is_smooth(curve, joints[after - 1].at.value(), x, 0)
+      }
     }
   }
 }

@@ -268,9 +268,7 @@ fn Polynomial.antiderivative(self) -> Polynomial {
   }
 
   prove every x: Ratio { antiderivative.formula().slope(x).same(@value(x)) } by {
-    formula.same_values_same_terms(antiderivative.formula(), unreduced)
-    formula.same_terms_same_derivative(antiderivative.formula(), unreduced)
-    formula.same_terms_same_value(antiderivative.formula().derivative(), unreduced.derivative(), x)
+    formula.same_values_same_slope(antiderivative.formula(), unreduced, x)
     formula.same_terms_same_value(unreduced.derivative(), @formula(), x)
     same_is_transitive(antiderivative.formula().slope(x), unreduced.slope(x), @value(x))
   }
@@ -280,14 +278,62 @@ fn Polynomial.antiderivative(self) -> Polynomial {
 
 // Returns how many times x is a root: 0 if the value there isn't zero, 1 if the value is but the
 // slope isn't, and so on. The polynomial mustn't be zero.
-pub fn Polynomial.root_multiplicity(self, x: Fraction) -> Int {
+fn Polynomial.root_multiplicity(self, x: Fraction) -> Int {
+  claim result >= 0 and @formula().derived(result).value(x.value()).top != 0
+  claim every k in 0..result { @formula().derived(k).value(x.value()).top == 0 }
+
   var derivative = self
   for order in 0..=@degree() {
+    invariant every y: Ratio {
+      derivative.formula().value(y).same(@formula().derived(order).value(y))
+    }
+
+    invariant every k in 0..order { @formula().derived(k).value(x.value()).top == 0 }
+
+    proof ratio.zero_is_only_itself(
+      derivative.formula().value(x.value()),
+      @formula().derived(order).value(x.value()),
+    )
     if not forms.evaluate(derivative.terms, x.numerator, x.denominator).is_zero() { return order }
-    derivative = derivative.derivative()
+
+    next = derivative.derivative()
+    prove every y: Ratio {
+      next.formula().value(y).same(@formula().derived(order + 1).value(y))
+    } by {
+      formula.same_values_same_slope(derivative.formula(), @formula().derived(order), y)
+      same_is_transitive(
+        next.value(y),
+        derivative.formula().slope(y),
+        @formula().derived(order).slope(y),
+      )
+    }
+
+    derivative = next
   }
 
   panic("only zero has more roots than its degree")
+}
+
+// Returns the highest order up to which two different polynomials have the same derivatives at x,
+// or -1 if even their values differ.
+pub fn Polynomial.contact(self, other: Polynomial, x: Fraction) -> Int {
+  claim result >= -1 and @formula().agrees(other.formula(), x.value(), result)
+  claim not @formula().agrees(other.formula(), x.value(), result + 1)
+
+  change = @sub(other)
+  prove every k: Int {
+    (change.formula().derived(k).value(x.value()).top == 0)
+      == @formula().derived(k).value(x.value()).same(other.formula().derived(k).value(x.value()))
+  } by {
+    formula.derivatives_subtract(change.formula(), @formula(), other.formula(), k)
+    ratio.zero_difference(
+      change.formula().derived(k).value(x.value()),
+      @formula().derived(k).value(x.value()),
+      other.formula().derived(k).value(x.value()),
+    )
+  }
+
+  change.root_multiplicity(x) - 1
 }
 
 // Returns the polar form at these points. That's the one function which is symmetric, is linear in

@@ -101,3 +101,13 @@ pub proof fn difference_adds_back(
   same_is_transitive(sum, like_b.plus(difference), b.plus(a.minus(b)))
   same_is_transitive(sum, b.plus(a.minus(b)), a)
 }
+
+pub proof fn zero_difference(difference: Ratio, a: Ratio, b: Ratio) {
+  require difference.same(a.minus(b))
+  claim (difference.top == 0) == a.same(b)
+}
+
+pub proof fn zero_is_only_itself(a: Ratio, b: Ratio) {
+  require a.same(b)
+  claim (a.top == 0) == (b.top == 0)
+}
