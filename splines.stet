@@ -73,6 +73,12 @@ spec fn is_short_enough(coefficient: Fraction) -> Bool { coefficient.fits_in(max
 // repeat the first and the last degree + 1 times.
 pub fn Spline.new(degree: Size, knots: [Fraction], coefficients: [Fraction]) -> Spline
     fails Problem {
+  claim if succeeds {
+    result.degree() == degree and result.knots() == knots and result.coefficients() == coefficients
+  }
+
+  claim if succeeds { result.form.describes(result.curve) }
+
   form = BSpline { degree, knots, coefficients }
   form.check()
   assemble(form, form.piecewise().merged())

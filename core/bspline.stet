@@ -1,7 +1,7 @@
 // The B-spline form of a curve, and its conversions to and from polynomial pieces.
 
 import ./fraction { Fraction }
-import ./piecewise { Piece, Piecewise }
+import ./piecewise { Piece, Piecewise, value_of }
 import ./polynomial { Polynomial }
 import ./problem { Count, Problem }
 import ./ratio { Ratio }
@@ -9,6 +9,52 @@ import ./ratio { Ratio }
 // Span i is the stretch from knots[i] to knots[i + 1], where the curve depends on the coefficients
 // from i - degree to i. The curve is defined from knots[degree] to knots[coefficients.size].
 pub data BSpline { degree: Size, knots: List<Fraction>, coefficients: List<Fraction> }
+
+// The value that anyone would work out from the knots and coefficients, by de Boor's algorithm.
+pub spec fn BSpline.value(self, x: Ratio) -> Ratio {
+  @blend(@degree, @span_at(x, @coefficients.size), x)
+}
+
+// The last of the first `count` spans that isn't empty and has started by x.
+pub spec fn BSpline.span_at(self, x: Ratio, count: Int) -> Int {
+  last = count - 1
+  if last <= @degree { return @degree }
+  if @is_wide(last) and @knot(last).at_most(x) { last } else { @span_at(x, last) }
+}
+
+// An entry of de Boor's triangle, which blends the coefficients from index - level to index.
+pub spec fn BSpline.blend(self, level: Int, index: Int, x: Ratio) -> Ratio {
+  opaque
+  if level <= 0 { return item(@coefficients, index) }
+  share = ratio.ramp(@knot(index), @knot(index + @degree + 1 - level), x)
+  @blend(level - 1, index - 1, x).toward(@blend(level - 1, index, x), share)
+}
+
+pub spec fn BSpline.is_wide(self, span: Int) -> Bool { not @knot(span + 1).at_most(@knot(span)) }
+
+pub spec fn BSpline.knot(self, index: Int) -> Ratio { item(@knots, index) }
+
+spec fn item(numbers: [Fraction], index: Int) -> Ratio {
+  if 0 <= index < numbers.size { numbers[index].value() } else { Ratio { top: 0, bottom: 1 } }
+}
+
+pub spec fn BSpline.is_valid(self) -> Bool {
+  @knots.size == @coefficients.size + @degree + 1
+    and in_order(@knots)
+    and not @knot(@coefficients.size).at_most(@knot(@degree))
+}
+
+// Says whether this form has the curve's domain, and the curve's value at every point of it.
+pub spec fn BSpline.describes(self, curve: Piecewise) -> Bool {
+  start = curve.pieces[0].start.value()
+  end = curve.end.value()
+  @is_valid()
+    and @knot(@degree).same(start)
+    and @knot(@coefficients.size).same(end)
+    and every x: Ratio {
+      if x.is_between(start, end) { curve.value(x).same(@value(x)) }
+    }
+}
 
 pub spec fn in_order(knots: [Fraction]) -> Bool {
   every j in 0..knots.size {
@@ -64,6 +110,14 @@ pub fn BSpline.on_knots(curve: Piecewise, degree: Size, take knots: List<Fractio
 }
 
 pub fn BSpline.check(self) fails Problem {
+  claim if succeeds {
+    @is_valid()
+  } else if fails :repeated_too_often(knot) {
+    repeats(@knots, knot.value()) > @degree + 1
+  } else {
+    not @is_valid()
+  }
+
   expected = @coefficients.size + @degree + 1
   if @knots.size != expected { fail :wrong_count(Count { expected, found: @knots.size }) }
   if first_out_of_order(@knots) is some(knot) { fail :out_of_order(knot) }
@@ -99,9 +153,33 @@ pub fn BSpline.part(self, first: Int, end: Int) -> BSpline {
 
 // Returns a piece for each span that isn't empty.
 pub fn BSpline.piecewise(self) -> Piecewise {
+  claim result.fits_degree(@degree)
+  claim if @is_valid() { @describes(result) }
+
   var pieces = List<Piece>()
   for span in @degree..@coefficients.size {
-    if @knots[span] == @knots[span + 1] { continue }
+    invariant every piece in pieces { piece.polynomial.terms.size <= @degree + 1 }
+    invariant if @is_valid() {
+      if pieces.size == 0 {
+        @knot(span).same(@knot(@degree))
+      } else {
+        pieces[0].start.value().same(@knot(@degree))
+      }
+    }
+
+    invariant if @is_valid() and pieces.size > 0 {
+      every x: Ratio {
+        if pieces[0].start.value().at_most(x) {
+          value_of(pieces, x).same(@blend(@degree, @span_at(x, span), x))
+        }
+      }
+    }
+
+    if @knots[span + 1].is_at_most(@knots[span]) {
+      proof ratio.same_is_both_ways(@knot(span), @knot(span + 1))
+      continue
+    }
+
     pieces.push(Piece { start: @knots[span], polynomial: @polynomial_on(span) })
   }
 
@@ -110,16 +188,75 @@ pub fn BSpline.piecewise(self) -> Piecewise {
 
 // This is de Boor's algorithm, with x left as a variable.
 fn BSpline.polynomial_on(self, span: Int) -> Polynomial {
+  claim @is_blend(result, @degree, span)
+
   first = span - @degree
-  var blends = @coefficients[first..span + 1].map(Polynomial.constant)
-  for level in 1..=@degree {
+  var blends = List<Polynomial>()
+  for j, coefficient in @coefficients[first..span + 1] {
+    invariant blends.size == j and every k in 0..j { @is_blend(blends[k], 0, first + k) }
+
+    blends.push(Polynomial.constant(coefficient))
+  }
+
+  for level in 1..@degree + 1 {
+    invariant blends.size == @degree + 1
+    invariant every k in level - 1..@degree + 1 { @is_blend(blends[k], level - 1, first + k) }
+
     for j in reverse level..@degree + 1 {
-      weight = Polynomial.ramp(@knots[first + j], @knots[span + j + 1 - level])
-      blends[j] = blends[j - 1].add(blends[j].sub(blends[j - 1]).mul(weight))
+      invariant blends.size == @degree + 1
+      invariant every k in level - 1..j { @is_blend(blends[k], level - 1, first + k) }
+      invariant every k in j..@degree + 1 { @is_blend(blends[k], level, first + k) }
+
+      blend = blends[j - 1].blended(blends[j], @knots[first + j], @knots[span + j + 1 - level])
+      proof blends_make_blend(self, level, first + j, blends[j - 1], blends[j], blend)
+      blends[j] = blend
     }
   }
 
   blends[@degree]
+}
+
+pub spec fn BSpline.is_blend(self, polynomial: Polynomial, level: Int, index: Int) -> Bool {
+  opaque
+  polynomial.terms.size <= level + 1
+    and every x: Ratio { polynomial.value(x).same(@blend(level, index, x)) }
+}
+
+proof fn blends_make_blend(
+  form: BSpline,
+  level: Int,
+  index: Int,
+  left: Polynomial,
+  right: Polynomial,
+  blend: Polynomial,
+) {
+  spec from = form.knot(index)
+  spec to = form.knot(index + form.degree + 1 - level)
+
+  require level > 0, blend.terms.size <= max(left.terms.size, right.terms.size) + 1
+  require form.is_blend(left, level - 1, index - 1), form.is_blend(right, level - 1, index)
+  require every x: Ratio {
+    blend.value(x).same(left.value(x).toward(right.value(x), ratio.ramp(from, to, x)))
+  }
+
+  claim form.is_blend(blend, level, index)
+
+  prove every x: Ratio { blend.value(x).same(form.blend(level, index, x)) } by {
+    unfold form.blend(level, index, x)
+    share = ratio.ramp(from, to, x)
+    ratio.blends_are_same(
+      left.value(x),
+      form.blend(level - 1, index - 1, x),
+      right.value(x),
+      form.blend(level - 1, index, x),
+      share,
+    )
+    ratio.same_is_transitive(
+      blend.value(x),
+      left.value(x).toward(right.value(x), share),
+      form.blend(level, index, x),
+    )
+  }
 }
 
 // Between two knots at x, there are only knots at x.

@@ -234,3 +234,8 @@ pub proof fn order_carries_over(a: Int, small: [Integer], b: Int, large: [Intege
     mul_monotonic(a * small[last].value(), b * large[last].value(), at.n.power(last))
   }
 }
+
+pub proof fn linear_form(terms: [Integer], at: Pair) {
+  require terms.size == 2
+  claim form_at(terms, at) == terms[0].value() * at.d + terms[1].value() * at.n
+}

@@ -52,8 +52,8 @@ pub fn of(polynomial: Polynomial, from: Fraction, to: Fraction) -> Bounds {
   } by {
     at = end_weights(from.value(), to.value(), x)
     y = blend(from.value(), to.value(), at)
-    linear_form(tops, at)
-    linear_form(bottoms, at)
+    forms.linear_form(tops, at)
+    forms.linear_form(bottoms, at)
     prove form_at(weights, at) == polynomial.value(y).bottom
     mean_is_bounded(values, weights, bounds, at, polynomial.value(y))
     same_point_same_value(polynomial, y, x)
@@ -104,11 +104,6 @@ spec fn end_weights(from: Ratio, to: Ratio, x: Ratio) -> Pair {
 
   if x.same(from) { return Pair { n: 0, d: 1 } }
   Pair { n: x.top * from.bottom - from.top * x.bottom, d: to.top * x.bottom - x.top * to.bottom }
-}
-
-proof fn linear_form(terms: [Integer], at: Pair) {
-  require terms.size == 2
-  claim form_at(terms, at) == terms[0].value() * at.d + terms[1].value() * at.n
 }
 
 proof fn mean_is_bounded(

@@ -48,7 +48,7 @@ pub spec fn Piecewise.is_integral_of(self, other: Piecewise, a: Ratio, b: Ratio)
   }
 }
 
-spec fn value_of(pieces: [Piece], x: Ratio) -> Ratio {
+pub spec fn value_of(pieces: [Piece], x: Ratio) -> Ratio {
   require pieces.size > 0
 
   polynomial_of(pieces, :after, x).value(x)

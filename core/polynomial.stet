@@ -42,6 +42,7 @@ spec fn quotient_at(terms: [Integer], denominator: Int, x: Ratio) -> Ratio {
 
 fn reduced(terms: [Integer], denominator: Integer) -> Polynomial {
   proved require terms.size > 0, denominator.value() > 0
+  claim result.terms.size <= terms.size
   claim every x: Ratio {
     result.value(x).same(quotient_at(terms, denominator.value(), x))
   }
@@ -90,7 +91,7 @@ fn significant_size(terms: [Integer]) -> Int {
 }
 
 pub fn Polynomial.constant(value: Fraction) -> Polynomial {
-  claim every x: Ratio { result.value(x) == value.value() }
+  claim result.terms.size == 1 and every x: Ratio { result.value(x) == value.value() }
 
   Polynomial { terms: [value.numerator], denominator: value.denominator }
 }
@@ -109,11 +110,20 @@ pub fn Polynomial.new(coefficients: [Fraction], origin: Fraction = "0") -> Polyn
 // Returns the line that's 0 at `from` and 1 at `to`.
 pub fn Polynomial.ramp(from: Fraction, to: Fraction) -> Polynomial {
   require from.is_below(to)
+  claim result.terms.size <= 2
+  claim every x: Ratio {
+    result.value(x).same(ratio.ramp(from.value(), to.value(), x))
+  }
 
-  reduced(
-    [from.numerator.mul(to.denominator).neg(), from.denominator.mul(to.denominator)],
-    to.numerator.mul(from.denominator).sub(from.numerator.mul(to.denominator)),
-  )
+  terms = [from.numerator.mul(to.denominator).neg(), from.denominator.mul(to.denominator)]
+  width = to.numerator.mul(from.denominator).sub(from.numerator.mul(to.denominator))
+  prove every x: Ratio {
+    quotient_at(terms, width.value(), x) == ratio.ramp(from.value(), to.value(), x)
+  } by {
+    forms.linear_form(terms, Pair { n: x.top, d: x.bottom })
+  }
+
+  reduced(terms, width)
 }
 
 // A constant has degree 0, even if it's zero.
@@ -130,6 +140,7 @@ pub fn Polynomial.at(self, x: Fraction) -> Fraction {
 }
 
 pub fn Polynomial.add(self, other: Polynomial) -> Polynomial {
+  claim result.terms.size <= max(@terms.size, other.terms.size)
   claim every x: Ratio { result.value(x).same(@value(x).plus(other.value(x))) }
 
   size = max(@terms.size, other.terms.size)
@@ -176,6 +187,7 @@ pub fn Polynomial.sub(self, other: Polynomial) -> Polynomial {
 }
 
 pub fn Polynomial.mul(self, other: Polynomial) -> Polynomial {
+  claim result.terms.size < @terms.size + other.terms.size
   claim every x: Ratio { result.value(x).same(@value(x).times(other.value(x))) }
 
   terms = forms.product(@terms, other.terms)
@@ -187,6 +199,40 @@ pub fn Polynomial.mul(self, other: Polynomial) -> Polynomial {
   }
 
   reduced(terms, denominator)
+}
+
+// Returns the polynomial that goes from this one at `from` to the other at `to`.
+pub fn Polynomial.blended(self, other: Polynomial, from: Fraction, to: Fraction) -> Polynomial {
+  claim result.terms.size <= max(@terms.size, other.terms.size) + 1
+  claim every x: Ratio {
+    result.value(x).same(@value(x).toward(other.value(x), ratio.ramp(from.value(), to.value(), x)))
+  }
+
+  share = Polynomial.ramp(from, to)
+  gap = other.sub(self)
+  step = gap.mul(share)
+  blend = @add(step)
+
+  prove every x: Ratio {
+    blend.value(x).same(@value(x).toward(other.value(x), ratio.ramp(from.value(), to.value(), x)))
+  } by {
+    exact_gap = other.value(x).minus(@value(x))
+    exact_share = ratio.ramp(from.value(), to.value(), x)
+    ratio.products_are_same(gap.value(x), exact_gap, share.value(x), exact_share)
+    same_is_transitive(
+      step.value(x),
+      gap.value(x).times(share.value(x)),
+      exact_gap.times(exact_share),
+    )
+    ratio.sums_are_same(@value(x), @value(x), step.value(x), exact_gap.times(exact_share))
+    same_is_transitive(
+      blend.value(x),
+      @value(x).plus(step.value(x)),
+      @value(x).plus(exact_gap.times(exact_share)),
+    )
+  }
+
+  blend
 }
 
 pub fn Polynomial.derivative(self) -> Polynomial {

@@ -30,6 +30,19 @@ pub spec fn Ratio.times(self, other: Ratio) -> Ratio {
   Ratio { top: @top * other.top, bottom: @bottom * other.bottom }
 }
 
+// The line that's 0 at `from` and 1 at `to`, or just 0 if those aren't in order.
+pub spec fn ramp(from: Ratio, to: Ratio, x: Ratio) -> Ratio {
+  width = to.minus(from)
+  if width.top <= 0 { return Ratio { top: 0, bottom: 1 } }
+  Ratio { top: x.minus(from).top * to.bottom, bottom: x.bottom * width.top }
+}
+
+// The number that's this share of the way to the other.
+pub spec fn Ratio.toward(self, other: Ratio, share: Ratio) -> Ratio {
+  opaque
+  @plus(other.minus(self).times(share))
+}
+
 pub proof fn same_is_transitive(a: Ratio, b: Ratio, c: Ratio) {
   require a.same(b), b.same(c)
   claim a.same(c)
@@ -110,4 +123,18 @@ pub proof fn zero_difference(difference: Ratio, a: Ratio, b: Ratio) {
 pub proof fn zero_is_only_itself(a: Ratio, b: Ratio) {
   require a.same(b)
   claim (a.top == 0) == (b.top == 0)
+}
+
+pub proof fn products_are_same(a: Ratio, like_a: Ratio, b: Ratio, like_b: Ratio) {
+  require a.same(like_a), b.same(like_b)
+  claim a.times(b).same(like_a.times(like_b))
+}
+
+pub proof fn blends_are_same(a: Ratio, like_a: Ratio, b: Ratio, like_b: Ratio, share: Ratio) {
+  require a.same(like_a), b.same(like_b)
+  claim a.toward(b, share).same(like_a.toward(like_b, share))
+
+  sums_are_same(b, like_b, a, like_a)
+  products_are_same(b.minus(a), like_b.minus(like_a), share, share)
+  sums_are_same(a, like_a, b.minus(a).times(share), like_b.minus(like_a).times(share))
 }
