@@ -192,7 +192,7 @@ pub fn Spline.with_knots(self, points: [Fraction]) -> Spline fails Problem {
   claim if not every point in points { @covers(point.value()) } {
     fails :outside_domain(_)
   } else if fails :repeated_too_often(knot) {
-    bspline.repeats(wanted, knot.value()) > @degree() + 1
+    fraction.repeats(wanted, knot.value()) > @degree() + 1
   } else {
     succeeds or (fails :overflow(_) and assemble failed _)
   }

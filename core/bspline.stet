@@ -1,6 +1,6 @@
 // The B-spline form of a curve, and its conversions to and from polynomial pieces.
 
-import ./fraction { Fraction }
+import ./fraction { Fraction, repeats }
 import ./piecewise { Piece, Piecewise, value_of }
 import ./polynomial { Polynomial }
 import ./problem { Count, Problem }
@@ -60,10 +60,6 @@ pub spec fn in_order(knots: [Fraction]) -> Bool {
   every j in 0..knots.size {
     every i in 0..j { knots[i].value().at_most(knots[j].value()) }
   }
-}
-
-pub spec fn repeats(knots: [Fraction], x: Ratio) -> Int {
-  knots.count(knot => knot.value().same(x))
 }
 
 pub fn sorted(take knots: List<Fraction>) -> List<Fraction> {

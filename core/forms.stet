@@ -109,16 +109,23 @@ pub fn product(left: [Integer], right: [Integer]) -> List<Integer> {
   total
 }
 
+pub spec fn is_padding(terms: [Integer], longer: [Integer]) -> Bool {
+  every i, term in longer {
+    term.value() == if i < terms.size { terms[i].value() } else { 0 }
+  }
+}
+
 // Adds zeros as the highest terms, until there are `size` terms.
 fn pad(edit terms: List<Integer>, size: Int) {
   require terms.size <= size
-  claim terms.size == size
+  claim terms.size == size and is_padding(old terms, terms)
   claim every at: Pair {
     form_at(terms, at) == form_at(old terms, at) * at.d.power(size - old terms.size)
   }
 
   while terms.size < size {
     decreases size - terms.size
+    invariant is_padding(old terms, terms)
 
     terms.push(Integer.from_int(0))
   }
@@ -126,7 +133,7 @@ fn pad(edit terms: List<Integer>, size: Int) {
 
 pub fn padded(take terms: List<Integer>, size: Int) -> List<Integer> {
   require terms.size <= size
-  claim result.size == size
+  claim result.size == size and is_padding(old terms, result)
   claim every at: Pair {
     form_at(result, at) == form_at(old terms, at) * at.d.power(size - old terms.size)
   }

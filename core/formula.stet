@@ -1,5 +1,8 @@
 // Polynomials as claims see them, and their derivatives. Nothing here runs.
 
+part polar
+
+import ./fraction { Fraction, repeats }
 import ./ratio { Ratio }
 
 // The terms run from the constant upward, over one denominator. They needn't be in lowest terms,
@@ -297,5 +300,42 @@ pub proof fn same_point_agrees(a: Formula, b: Formula, x: Ratio, y: Ratio, order
       b.derived(k).value(x),
       b.derived(k).value(y),
     )
+  }
+}
+
+// Formulas with the same coefficients can stand in for each other.
+pub proof fn agreement_carries_over(
+  a: Formula,
+  like_a: Formula,
+  b: Formula,
+  like_b: Formula,
+  x: Ratio,
+  order: Int,
+) {
+  require a.same(like_a), b.same(like_b), a.agrees(b, x, order)
+  claim like_a.agrees(like_b, x, order)
+
+  prove every k in 0..order + 1 { like_a.derived(k).value(x).same(like_b.derived(k).value(x)) } by {
+    same_terms_same_derived(a, like_a, k)
+    same_terms_same_derived(b, like_b, k)
+    same_terms_same_value(a.derived(k), like_a.derived(k), x)
+    same_terms_same_value(b.derived(k), like_b.derived(k), x)
+    ratio.same_carries_over(
+      a.derived(k).value(x),
+      like_a.derived(k).value(x),
+      b.derived(k).value(x),
+      like_b.derived(k).value(x),
+    )
+  }
+}
+
+proof fn same_terms_same_derived(a: Formula, b: Formula, order: Int) {
+  require a.same(b)
+  decreases order
+  claim a.derived(order).same(b.derived(order))
+
+  if order > 0 {
+    same_terms_same_derived(a, b, order - 1)
+    same_terms_same_derivative(a.derived(order - 1), b.derived(order - 1))
   }
 }

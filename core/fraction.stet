@@ -15,6 +15,11 @@ pub spec fn Fraction.value(self) -> Ratio {
   Ratio { top: @numerator.value(), bottom: @denominator.value() }
 }
 
+// How many of the numbers are at x.
+pub spec fn repeats(numbers: [Fraction], x: Ratio) -> Int {
+  numbers.count(number => number.value().same(x))
+}
+
 pub fn Fraction.whole(number: Int) -> Fraction {
   claim result.value() == Ratio { top: number, bottom: 1 }
 

@@ -31,6 +31,12 @@ spec fn formula_of(terms: [Integer], denominator: Int) -> Formula {
   Formula { terms: terms.map(term => term.value()), denominator }
 }
 
+spec fn formula_is(formula: Formula, terms: [Integer], denominator: Integer) -> Bool {
+  formula.denominator == denominator.value()
+    and formula.terms.size == terms.size
+    and every i in 0..terms.size { formula.terms[i] == terms[i].value() }
+}
+
 spec fn quotient_at(terms: [Integer], denominator: Int, x: Ratio) -> Ratio {
   require denominator > 0
 
@@ -386,11 +392,20 @@ pub fn Polynomial.contact(self, other: Polynomial, x: Fraction) -> Int {
 // each point, and equals the polynomial when the points coincide.
 pub fn Polynomial.blossom(self, points: [Fraction]) -> Fraction {
   require points.size >= @degree()
+  claim result.value().same(@formula().blossom(points))
 
   var terms = forms.padded(@terms, points.size + 1), denominator = @denominator
-  for point in points {
+  spec whole = @formula().padded(points.size + 1)
+  for done, point in points {
+    invariant formula_is(whole.fixed_at_all(points[..done]), terms, denominator)
+
+    spec before = whole.fixed_at_all(points[..done])
     degree = terms.size - 1
     for i in 0..degree {
+      invariant terms.size == degree + 1
+      invariant every k in 0..i { terms[k].value() == before.fixed(point.value()).terms[k] }
+      invariant every k in i..terms.size { terms[k].value() == before.terms[k] }
+
       lower = terms[i].mul(point.denominator).mul_int(degree - i)
       terms[i] = lower.add(terms[i + 1].mul(point.numerator).mul_int(i + 1))
     }

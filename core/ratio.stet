@@ -138,3 +138,31 @@ pub proof fn blends_are_same(a: Ratio, like_a: Ratio, b: Ratio, like_b: Ratio, s
   products_are_same(b.minus(a), like_b.minus(like_a), share, share)
   sums_are_same(a, like_a, b.minus(a).times(share), like_b.minus(like_a).times(share))
 }
+
+pub proof fn blend_over_common_bottom(
+  a: Ratio,
+  b: Ratio,
+  from: Ratio,
+  to: Ratio,
+  x: Ratio,
+  common: Int,
+  blend: Ratio,
+) {
+  require to.minus(from).top > 0, a.bottom == common * from.bottom, b.bottom == common * to.bottom
+  require blend.top == to.minus(x).top * a.top + x.minus(from).top * b.top
+  require blend.bottom == common * x.bottom * to.minus(from).top
+  claim blend.same(a.toward(b, ramp(from, to, x)))
+
+  share = Ratio { top: x.minus(from).top * to.bottom, bottom: x.bottom * to.minus(from).top }
+  prove ramp(from, to, x) == share
+  prove share.bottom - share.top == to.minus(x).top * from.bottom
+  blend_is_weighted(a, b, share)
+  prove a.toward(b, share).top == blend.top * (a.bottom * common * from.bottom * to.bottom)
+  expanding_keeps_value(blend, a.toward(b, share), a.bottom * common * from.bottom * to.bottom)
+}
+
+proof fn blend_is_weighted(a: Ratio, b: Ratio, share: Ratio) {
+  claim a.toward(b, share).top
+    == a.bottom * (a.top * b.bottom * (share.bottom - share.top) + b.top * a.bottom * share.top)
+  claim a.toward(b, share).bottom == a.bottom * a.bottom * b.bottom * share.bottom
+}
