@@ -1,5 +1,8 @@
 // The B-spline form of a curve, and its conversions to and from polynomial pieces.
 
+part triangle
+
+import ./formula { Formula }
 import ./fraction { Fraction, repeats }
 import ./piecewise { Piece, Piecewise, value_of }
 import ./polynomial { Polynomial }
@@ -54,6 +57,11 @@ pub spec fn BSpline.describes(self, curve: Piecewise) -> Bool {
     and every x: Ratio {
       if x.is_between(start, end) { curve.value(x).same(@value(x)) }
     }
+}
+
+// Says whether a curve is as smooth as these knots promise, where each repeat costs a derivative.
+pub spec fn allow_for(knots: [Fraction], degree: Int, curve: Piecewise) -> Bool {
+  curve.fits_degree(degree) and every x: Ratio { curve.is_smooth_at(x, degree - repeats(knots, x)) }
 }
 
 pub spec fn in_order(knots: [Fraction]) -> Bool {
@@ -150,10 +158,24 @@ pub fn BSpline.part(self, first: Int, end: Int) -> BSpline {
 // Returns a piece for each span that isn't empty.
 pub fn BSpline.piecewise(self) -> Piecewise {
   claim result.fits_degree(@degree)
-  claim if @is_valid() { @describes(result) }
+  claim if @is_valid() { @describes(result) and allow_for(@knots, @degree, result) }
 
   var pieces = List<Piece>()
+  spec var previous = 0
   for span in @degree..@coefficients.size {
+    invariant if @is_valid() and pieces.size > 0 {
+      @degree <= previous < span
+        and @is_wide(previous)
+        and @knot(previous + 1).same(@knot(span))
+        and @is_blend(pieces[pieces.size - 1].polynomial, @degree, previous)
+    }
+
+    invariant if @is_valid() {
+      every k in 1..pieces.size {
+        pieces[k - 1].meets(pieces[k], @degree - repeats(@knots, pieces[k].start.value()))
+      }
+    }
+
     invariant every piece in pieces { piece.polynomial.terms.size <= @degree + 1 }
     invariant if @is_valid() {
       if pieces.size == 0 {
@@ -176,10 +198,18 @@ pub fn BSpline.piecewise(self) -> Piecewise {
       continue
     }
 
-    pieces.push(Piece { start: @knots[span], polynomial: @polynomial_on(span) })
+    piece = Piece { start: @knots[span], polynomial: @polynomial_on(span) }
+    proof if @is_valid() and pieces.size > 0 {
+      neighbors_meet(self, previous, span, pieces[pieces.size - 1], piece)
+    }
+
+    spec previous = span
+    pieces.push(piece)
   }
 
-  Piecewise.new(pieces, @end())
+  curve = Piecewise.new(pieces, @end())
+  proof if @is_valid() { joints_are_allowed_for(@knots, @degree, curve) }
+  curve
 }
 
 // This is de Boor's algorithm, with x left as a variable.
@@ -268,4 +298,35 @@ proof fn run_repeats(knots: [Fraction], first: Int, last: Int, x: Ratio) {
   }
 
   prove repeats(knots[first..last + 1], x) == last + 1 - first
+}
+
+proof fn joints_are_allowed_for(knots: [Fraction], degree: Int, curve: Piecewise) {
+  require curve.fits_degree(degree)
+  require every k in 1..curve.pieces.size {
+    curve.pieces[k - 1].meets(
+      curve.pieces[k],
+      degree - repeats(knots, curve.pieces[k].start.value()),
+    )
+  }
+
+  claim allow_for(knots, degree, curve)
+
+  prove every x: Ratio { curve.is_smooth_at(x, degree - repeats(knots, x)) } by {
+    prove every piece in curve.pieces {
+      if piece.start.value().same(x) { repeats(knots, piece.start.value()) == repeats(knots, x) }
+    } by {
+      same_point_same_repeats(knots, piece.start.value(), x)
+    }
+
+    piecewise.is_as_smooth_as_pieces(curve, x, degree - repeats(knots, x))
+  }
+}
+
+proof fn same_point_same_repeats(knots: [Fraction], x: Ratio, y: Ratio) {
+  require x.same(y)
+  claim repeats(knots, x) == repeats(knots, y)
+
+  prove every knot in knots { knot.value().same(x) == knot.value().same(y) } by {
+    ratio.same_carries_over(knot.value(), knot.value(), x, y)
+  }
 }

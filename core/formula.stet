@@ -1,6 +1,6 @@
 // Polynomials as claims see them, and their derivatives. Nothing here runs.
 
-part polar
+part polar, gluing
 
 import ./fraction { Fraction, repeats }
 import ./ratio { Ratio }
@@ -312,10 +312,13 @@ pub proof fn agreement_carries_over(
   x: Ratio,
   order: Int,
 ) {
-  require a.same(like_a), b.same(like_b), a.agrees(b, x, order)
-  claim like_a.agrees(like_b, x, order)
+  require a.same(like_a), b.same(like_b)
+  claim a.agrees(b, x, order) == like_a.agrees(like_b, x, order)
 
-  prove every k in 0..order + 1 { like_a.derived(k).value(x).same(like_b.derived(k).value(x)) } by {
+  prove every k in 0..order + 1 {
+    a.derived(k).value(x).same(b.derived(k).value(x))
+      == like_a.derived(k).value(x).same(like_b.derived(k).value(x))
+  } by {
     same_terms_same_derived(a, like_a, k)
     same_terms_same_derived(b, like_b, k)
     same_terms_same_value(a.derived(k), like_a.derived(k), x)
@@ -327,6 +330,19 @@ pub proof fn agreement_carries_over(
       like_b.derived(k).value(x),
     )
   }
+}
+
+pub proof fn both_are_same_as(a: Formula, b: Formula, third: Formula) {
+  require a.same(third), b.same(third)
+  claim a.same(b)
+
+  prove every x: Ratio { a.value(x).same(b.value(x)) } by {
+    same_terms_same_value(a, third, x)
+    same_terms_same_value(b, third, x)
+    ratio.same_is_transitive(a.value(x), third.value(x), b.value(x))
+  }
+
+  same_values_same_terms(a, b)
 }
 
 proof fn same_terms_same_derived(a: Formula, b: Formula, order: Int) {
