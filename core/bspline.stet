@@ -1,6 +1,6 @@
 // The B-spline form of a curve, and its conversions to and from polynomial pieces.
 
-part triangle
+part coefficients, triangle
 
 import ./formula { Formula }
 import ./fraction { Fraction, repeats }
@@ -64,6 +64,15 @@ pub spec fn allow_for(knots: [Fraction], degree: Int, curve: Piecewise) -> Bool 
   curve.fits_degree(degree) and every x: Ratio { curve.is_smooth_at(x, degree - repeats(knots, x)) }
 }
 
+// Says whether a curve has a form on these knots.
+pub spec fn suit(knots: [Fraction], degree: Int, curve: Piecewise) -> Bool {
+  0 <= degree < knots.size
+    and in_order(knots)
+    and knots[degree].value().same(curve.pieces[0].start.value())
+    and knots[knots.size - degree - 1].value().same(curve.end.value())
+    and allow_for(knots, degree, curve)
+}
+
 pub spec fn in_order(knots: [Fraction]) -> Bool {
   every j in 0..knots.size {
     every i in 0..j { knots[i].value().at_most(knots[j].value()) }
@@ -106,11 +115,27 @@ pub fn BSpline.simplest(curve: Piecewise, degree: Size) -> BSpline {
 // Returns a curve's form on knots that allow for all of its joints. A coefficient is the blossom,
 // at its inner knots, of any piece that it acts on.
 pub fn BSpline.on_knots(curve: Piecewise, degree: Size, take knots: List<Fraction>) -> BSpline {
-  coefficients = List.filled_by(knots.size - degree - 1, i => {
-    curve.pieces[curve.index_at(knots[i])].polynomial.blossom(knots[i + 1..i + degree + 1])
-  })
+  require knots.size > degree
+  claim result.degree == degree and result.knots == old knots
+  claim if suit(old knots, degree, curve) { result.describes(curve) }
 
-  BSpline { degree, knots, coefficients }
+  var coefficients = List<Fraction>()
+  for i in 0..knots.size - degree - 1 {
+    invariant coefficients.size == i
+    invariant every k, coefficient in coefficients {
+      coefficient.value().same(
+        curve.polynomial(:after, knots[k].value()).formula().blossom(knots[k + 1..k + degree + 1])
+      )
+    }
+
+    index = curve.index_at(knots[i])
+    proof piecewise.piece_holds(curve.pieces, index, :after, knots[i].value())
+    coefficients.push(curve.pieces[index].polynomial.blossom(knots[i + 1..i + degree + 1]))
+  }
+
+  form = BSpline { degree, knots, coefficients }
+  proof if suit(form.knots, degree, curve) { blossoms_describe(form, curve) }
+  form
 }
 
 pub fn BSpline.check(self) fails Problem {
