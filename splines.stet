@@ -27,9 +27,11 @@ pub type Ratio = ratio.Ratio  // Only claims use this.
 // limit.
 pub const max_coefficient_bits = problem.max_coefficient_bits
 
-// Both fields describe the same curve. `form` is what callers give and see, and `curve` is what's
-// evaluated and combined. It's always merged, so it has a piece for each real joint.
+// Both fields describe the same curve, so a claim about its values holds for the knots and
+// coefficients too. `form` is what callers give and see, and `curve` is what's evaluated and
+// combined. It's always merged, so it has a piece for each real joint.
 pub type Spline { form: BSpline, curve: Piecewise }
+  claim @form.describes(@curve) and bspline.allow_for(@form.knots, @form.degree, @curve)
   claim every coefficient in @form.coefficients { is_short_enough(coefficient) }
 
 // `==` compares degrees, knots and coefficients. To ignore those, use `is_same_curve`.
@@ -77,8 +79,6 @@ pub fn Spline.new(degree: Size, knots: [Fraction], coefficients: [Fraction]) -> 
     result.degree() == degree and result.knots() == knots and result.coefficients() == coefficients
   }
 
-  claim if succeeds { result.form.describes(result.curve) }
-
   form = BSpline { degree, knots, coefficients }
   form.check()
   assemble(form, form.piecewise().merged())
@@ -116,6 +116,7 @@ pub fn Spline.from_pieces(breaks: [Fraction], polynomials: [List<Fraction>]) -> 
 fn assemble(take form: BSpline, take curve: Piecewise) -> Spline fails Problem {
   spec coefficients = old form.coefficients
 
+  proved require form.describes(curve), bspline.allow_for(form.knots, form.degree, curve)
   claim if succeeds {
     result.form == old form and result.curve == old curve
   } else {
@@ -146,6 +147,15 @@ pub fn Spline.coefficients(self) -> [Fraction] { @form.coefficients }
 pub fn Spline.start(self) -> Fraction { @curve.start() }
 
 pub fn Spline.end(self) -> Fraction { @curve.end }
+
+// Whoever takes the knots and coefficients away has the same curve.
+pub proof fn export_is_the_curve(spline: Spline) {
+  claim BSpline {
+    degree: spline.degree(),
+    knots: spline.knots(),
+    coefficients: spline.coefficients(),
+  }.describes(spline.curve)
+}
 
 // Returns the curve's exact value at x.
 pub fn Spline.at(self, x: Fraction) -> Fraction fails Problem {
@@ -208,6 +218,7 @@ pub fn Spline.with_knots(self, points: [Fraction]) -> Spline fails Problem {
   for point in points { @check_covers(point) }
   knots = bspline.sorted(@form.knots + points)
   bspline.check_repeats(@degree(), knots)
+  proof bspline.more_knots_suit(@form.knots, points, knots, @degree(), @curve)
   assemble(BSpline.on_knots(@curve, @degree(), knots), @curve)
 }
 

@@ -1,6 +1,6 @@
 // The B-spline form of a curve, and its conversions to and from polynomial pieces.
 
-part coefficients, triangle
+part coefficients, insertion, triangle
 
 import ./formula { Formula }
 import ./fraction { Fraction, repeats }
@@ -106,10 +106,59 @@ fn first_out_of_order(knots: [Fraction]) -> Fraction? {
 
 // Returns the form of a merged curve that has the fewest knots for this degree.
 pub fn BSpline.simplest(curve: Piecewise, degree: Size) -> BSpline {
-  var knots = List.filled(degree + 1, curve.start())
-  for joint in curve.joints() { knots.grow_by(degree - joint.smoothness, joint.at) }
-  knots.grow_by(degree + 1, curve.end)
-  BSpline.on_knots(curve, degree, knots)
+  claim result.degree == degree
+  claim if curve.fits_degree(degree) {
+    result.describes(curve) and allow_for(result.knots, degree, curve)
+  }
+
+  BSpline.on_knots(curve, degree, fewest_knots(curve, degree))
+}
+
+fn fewest_knots(curve: Piecewise, degree: Size) -> List<Fraction> {
+  claim if curve.fits_degree(degree) { suit(result, degree, curve) }
+
+  var knots = List<Fraction>()
+  repeat(edit knots, degree + 1, curve.start())
+  joints = curve.joints()
+  for i, joint in joints {
+    invariant knots.size > degree and knots[degree] == curve.pieces[0].start and in_order(knots)
+    invariant every knot in knots { knot.value().at_most(curve.pieces[i].start.value()) }
+    invariant every k in 0..i {
+      repeats(knots, joints[k].at.value()) >= degree - joints[k].smoothness
+    }
+
+    repeat(edit knots, degree - joint.smoothness, joint.at)
+  }
+
+  repeat(edit knots, degree + 1, curve.end)
+  prove every k in 1..curve.pieces.size {
+    curve.pieces[k - 1].meets(
+      curve.pieces[k],
+      degree - repeats(knots, curve.pieces[k].start.value()),
+    )
+  } by {
+    joint = joints[k - 1]
+    unfold curve.has_joint(joint)
+    piecewise.piece_holds(curve.pieces, k - 1, :before, joint.at.value())
+    piecewise.piece_holds(curve.pieces, k, :after, joint.at.value())
+  }
+
+  proof if curve.fits_degree(degree) { joints_are_allowed_for(knots, degree, curve) }
+  knots
+}
+
+// Adds a knot at the end, this many times.
+fn repeat(edit knots: List<Fraction>, count: Int, knot: Fraction) {
+  proved require in_order(knots), every other in knots { other.value().at_most(knot.value()) }
+  claim knots.size == old knots.size + max(count, 0) and knots[..old knots.size] == old knots
+  claim every i in old knots.size..knots.size { knots[i] == knot }
+  claim in_order(knots) and every other in knots { other.value().at_most(knot.value()) }
+  claim repeats(knots, knot.value()) >= count
+  claim every x: Ratio { repeats(knots, x) >= repeats(old knots, x) }
+
+  spec size = knots.size
+  knots.grow_by(count, knot)
+  proof if count > 0 { run_repeats(knots, size, knots.size - 1, knot.value()) }
 }
 
 // Returns a curve's form on knots that allow for all of its joints. A coefficient is the blossom,

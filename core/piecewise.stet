@@ -91,6 +91,7 @@ pub fn Piecewise.new(take pieces: List<Piece>, end: Fraction) -> Piecewise {
 pub fn Piecewise.merged(self) -> Piecewise {
   claim every x: Ratio { result.polynomial(:before, x) == @polynomial(:before, x) }
   claim every x: Ratio { result.polynomial(:after, x) == @polynomial(:after, x) }
+  claim every piece in result.pieces { @pieces.has(piece) }
   claim result.has_domain_of(self)
 
   var kept = [@pieces[0]].list()
