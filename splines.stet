@@ -77,6 +77,11 @@ pub fn Spline.new(degree: Size, knots: [Fraction], coefficients: [Fraction]) -> 
     fails Problem {
   claim if succeeds {
     result.degree() == degree and result.knots() == knots and result.coefficients() == coefficients
+  } else if fails :repeated_too_often(knot) {
+    fraction.repeats(knots, knot.value()) > degree + 1
+  } else {
+    not BSpline { degree, knots, coefficients }.is_valid()
+      or (fails :overflow(_) and assemble failed _)
   }
 
   form = BSpline { degree, knots, coefficients }
@@ -134,6 +139,10 @@ fn assemble(take form: BSpline, take curve: Piecewise) -> Spline fails Problem {
 
 // Returns the simplest spline for a curve.
 fn from_curve(curve: Piecewise) -> Spline fails Problem {
+  claim if succeeds {
+    result.curve.has_domain_of(curve) and every x: Ratio { result.value(x) == curve.value(x) }
+  }
+
   merged = curve.merged()
   assemble(BSpline.simplest(merged, merged.degree()), merged)
 }
@@ -144,9 +153,17 @@ pub fn Spline.knots(self) -> [Fraction] { @form.knots }
 
 pub fn Spline.coefficients(self) -> [Fraction] { @form.coefficients }
 
-pub fn Spline.start(self) -> Fraction { @curve.start() }
+pub fn Spline.start(self) -> Fraction {
+  claim result.value().same(@form.knot(@form.degree))
 
-pub fn Spline.end(self) -> Fraction { @curve.end }
+  @curve.start()
+}
+
+pub fn Spline.end(self) -> Fraction {
+  claim result.value().same(@form.knot(@form.coefficients.size))
+
+  @curve.end
+}
 
 // Whoever takes the knots and coefficients away has the same curve.
 pub proof fn export_is_the_curve(spline: Spline) {
@@ -159,7 +176,7 @@ pub proof fn export_is_the_curve(spline: Spline) {
 
 // Returns the curve's exact value at x.
 pub fn Spline.at(self, x: Fraction) -> Fraction fails Problem {
-  claim succeeds == x.value().is_between(@start().value(), @end().value())
+  claim succeeds == @covers(x.value())
   claim if succeeds { result.value().same(@value(x.value())) }
 
   @check_covers(x)
@@ -240,7 +257,9 @@ pub fn Spline.with_degree(self, degree: Size) -> Spline fails Problem {
 // arithmetic and calculus return are already in this form.
 pub fn Spline.simplified(self) -> Spline fails Problem {
   claim succeeds or (fails :overflow(_) and assemble failed _)
-  claim if succeeds { result.is_unchanged_from(self) }
+  claim if succeeds {
+    result.is_unchanged_from(self) and not @curve.fits_degree(result.degree() - 1)
+  }
 
   @with_degree(@curve.degree())
 }
@@ -449,7 +468,7 @@ pub fn Spline.bounds(self, from: Fraction, to: Fraction, slack: Fraction? = none
 // point. No joint gets rougher, and the values at the ends are kept, unless the curve is made of
 // level steps. The search is greedy, so a curve with still fewer knots may exist.
 pub fn Spline.thinned(self, tolerance: Fraction) -> Thinned fails Problem {
-  claim if tolerance.is_negative() {
+  claim if tolerance.value().top < 0 {
     fails :negative_tolerance
   } else {
     succeeds or (fails :overflow(_) and assemble failed _)

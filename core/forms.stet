@@ -170,11 +170,13 @@ pub fn substituted(terms: [Integer], for_n: [Integer], for_d: [Integer]) -> List
 // Divides each term by a factor that they all have.
 pub fn divided(terms: [Integer], factor: Integer) -> List<Integer> {
   claim result.size == terms.size
+  claim every i, term in terms { result[i].value() * factor.value() == term.value() }
   claim every at: Pair { form_at(result, at) * factor.value() == form_at(terms, at) }
 
   var quotients = List<Integer>()
   for i, term in terms {
     invariant quotients.size == i
+    invariant every k in 0..i { quotients[k].value() * factor.value() == terms[k].value() }
     invariant every at: Pair {
       form_at(quotients, at) * factor.value() == form_at(terms[..i], at)
     }

@@ -94,7 +94,11 @@ pub fn Fraction.is_zero(self) -> Bool { @numerator.is_zero() }
 
 pub fn Fraction.is_positive(self) -> Bool { @numerator.sign() > 0 }
 
-pub fn Fraction.is_negative(self) -> Bool { @numerator.negative }
+pub fn Fraction.is_negative(self) -> Bool {
+  claim result == (@value().top < 0)
+
+  @numerator.sign() < 0
+}
 
 pub fn Fraction.is_at_most(self, other: Fraction) -> Bool {
   claim result == @value().at_most(other.value())

@@ -10,6 +10,7 @@ import ./ratio { Ratio, expanding_keeps_value, same_is_transitive, sum_over_comm
 // highest isn't zero unless it's the only one, so `==` compares polynomials.
 pub type Polynomial { pub readonly terms: List<Integer>, pub readonly denominator: Integer }
   claim @terms.size > 0 and @denominator.value() > 0
+  claim @terms.size == 1 or @terms[@terms.size - 1].value() != 0
 
 pub spec fn Polynomial.value(self, x: Ratio) -> Ratio {
   quotient_at(@terms, @denominator.value(), x)
@@ -85,7 +86,7 @@ fn reduced(terms: [Integer], denominator: Integer) -> Polynomial {
 // Returns how many terms are left once the highest zeros are dropped.
 fn significant_size(terms: [Integer]) -> Int {
   require terms.size > 0
-  claim 1 <= result <= terms.size
+  claim 1 <= result <= terms.size and (result == 1 or terms[result - 1].value() != 0)
   claim every at: Pair {
     form_at(terms, at) == form_at(terms[..result], at) * at.d.power(terms.size - result)
   }
