@@ -19,7 +19,8 @@ test "a derivative is that of the B-splines" (sketch: Sketch) {
 test "an integral starts where it's told, and differentiates to the curve" (sketch: Sketch) {
   spline = sketch.spline()
   integral = spline.integral("5/7")
-  expect model.value(integral, "-1") == "5/7"
+  expect model.value(integral, "-1") == "5/7" and model.is_simplest(integral)
+  expect spline.integral() == integral.offset("-5/7")
   expect integral.derivative() == spline.simplified()
   expect model.joints(integral)
     == spline.joints().map(joint => Joint { at: joint.at, smoothness: joint.smoothness + 1 })

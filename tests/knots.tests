@@ -43,7 +43,7 @@ test "raising the degree never changes a curve" (sketch: Sketch, raise: Raise) {
   raised = spline.with_degree(spline.degree() + raise)
   expect raised.degree() == spline.degree() + raise and model.is_consistent(raised)
   for x in model.samples(6) { expect model.value(raised, x) == model.value(spline, x) }
-  expect raised.simplified() == spline.simplified()
+  expect raised.simplified() == spline.simplified() and model.has_fewest_knots(raised)
 }
 
 test "a degree that can't hold the curve is refused" {

@@ -108,3 +108,60 @@ test "large curves are added and multiplied exactly" {
     expect model.value(product, x) == a.at(x).mul(b.at(x))
   }
 }
+
+test "a long polyline goes through every point" {
+  points = List.filled_by(50, i => (Fraction.new(i * i, 7), Fraction.new(i * i * i % 23 - 11, 3)))
+  spline = Spline.polyline(points)
+  for (x, y) in points { expect spline.at(x) == y }
+  expect model.breaks_of(spline) == points.map(((x, _)) => x)
+}
+
+test "a large curve is made again from its Taylor coefficients" {
+  spline = each(shapes).spline(each(1, 2))
+  breaks = model.breaks_of(spline)
+  var polynomials = List<List<Fraction>>()
+  for start in breaks[..breaks.size - 1] {
+    var terms = List<Fraction>(), factorial = Fraction.whole(1)
+    for order in 0..=spline.degree() {
+      terms.push(model.derivative(spline, order, start, from_left: false).div(factorial))
+      factorial = factorial.mul(Fraction.whole(order + 1))
+    }
+
+    polynomials.push(terms)
+  }
+
+  expect Spline.from_pieces(breaks, polynomials) == spline.simplified()
+}
+
+test "bounds come within their slack of a Chebyshev polynomial's extremes" {
+  // From degree 4 on, it reaches both -1 and 1 inside this stretch, and never passes them.
+  x = Spline.polyline([("-1", "-1"), ("1", "1")])
+  var lower = x.scaled("0").offset("1"), wave = copy x
+  for _ in 1..each(4, 7, 12) {
+    lower = replace(edit wave, wave.mul(x).scaled("2").sub(lower))
+  }
+
+  slack: Fraction = each("1/10", "1/1000000000")
+  bounds = wave.bounds("-0.99", "0.99", slack)
+  expect bounds.low.is_at_most("-1") and bounds.low.negated().sub("1").is_at_most(slack)
+  expect not bounds.high.is_below("1") and bounds.high.sub("1").is_at_most(slack)
+}
+
+test "a large curve is thinned within the tolerance, and no joint is moved or gets rougher" {
+  spline = each(shapes[..7]).spline(1)
+  tolerance: Fraction = each("1/3", "4")
+  thinned = spline.thinned(tolerance)
+  thin = thinned.spline
+  expect thinned.error.is_at_most(tolerance) and model.is_simplest(thin)
+  for x in samples(spline) {
+    expect model.value(thin, x).sub(spline.at(x)).abs().is_at_most(thinned.error)
+  }
+
+  joints = spline.joints()
+  for joint in thin.joints() {
+    expect joints.any(was => was.at == joint.at and was.smoothness <= joint.smoothness)
+  }
+
+  expect thin.at("-1") == spline.at("-1") and thin.at("2") == spline.at("2")
+  if tolerance == "4" { expect thin.knots().size < spline.knots().size }
+}

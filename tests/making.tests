@@ -80,6 +80,7 @@ test "a part of a curve has the same values" (sketch: Sketch, first: Place, last
 
   part = spline.restricted(from, to)
   expect part.start() == from and part.end() == to and model.is_consistent(part)
+  expect model.is_simplest(part)
   expect part.at(to) == model.derivative(spline, 0, to, from_left: true)
   for x in model.samples(4) + [from] {
     if from.is_at_most(x) and x.is_below(to) { expect model.value(part, x) == spline.at(x) }

@@ -129,15 +129,21 @@ pub fn is_consistent(spline: Spline) -> Bool {
   Spline.new(spline.degree(), spline.knots(), spline.coefficients()) == spline
 }
 
-// Checks that no knot is repeated more often than its joint needs, that the degree is needed, and
-// that the knots at each end are all the same.
-pub fn is_simplest(spline: Spline) -> Bool {
+// Checks that no knot is repeated more often than its joint needs, and that the knots at each end
+// are all the same.
+pub fn has_fewest_knots(spline: Spline) -> Bool {
   degree = spline.degree()
-  needed = joints(spline).sum(joint => degree - joint.smoothness)
   ends = breaks_of(spline)
-  starts = ends[..ends.size - 1]
-  spline.knots().size == needed + 2 * (degree + 1)
+  spline.knots().size == joints(spline).sum(joint => degree - joint.smoothness) + 2 * (degree + 1)
     and spline.knots().first() == ends.first()
     and spline.knots().last() == ends.last()
+}
+
+// Checks that the degree is needed too.
+pub fn is_simplest(spline: Spline) -> Bool {
+  degree = spline.degree()
+  ends = breaks_of(spline)
+  starts = ends[..ends.size - 1]
+  has_fewest_knots(spline)
     and (degree == 0 or starts.any(x => not derivative(spline, degree, x, false).is_zero()))
 }

@@ -102,3 +102,13 @@ test "a thinned curve whose coefficients are too large is an overflow" {
   expect steps.thinned(tiny.div("4")).spline == steps
   expect steps.thinned(tiny) fails :overflow(0)
 }
+
+test "a new coefficient is rounded to a thousandth of the tolerance, if that makes it shorter" {
+  // The steps meet at 1/3 + 1/2000006.
+  steps = Spline.new(0, ["0", "1", "2"], ["1/3", Fraction.new(1, 1000003).add("1/3")])
+  expect steps.thinned("0.1").spline.coefficients() == ["0.3333"]
+  expect steps.thinned("0.099").spline.coefficients() == ["0.33333"]
+
+  short = Spline.new(0, ["0", "1", "2"], ["0", "2/3"])
+  expect short.thinned("1").spline.coefficients() == ["1/3"]
+}
