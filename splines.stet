@@ -198,10 +198,6 @@ pub fn Spline.joints(self) -> List<Joint> {
       or any joint in result { joint.at.value().same(x) }
   } by {
     piecewise.sides_meet_at_start(@curve.pieces, x)
-    after = piecewise.index_of(@curve.pieces, :after, x)
-    if piecewise.index_of(@curve.pieces, :before, x) != after {
-      prove result[after - 1].at.value().same(x)
-    }
   }
 
   claim every i in 1..result.size { not result[i].at.value().at_most(result[i - 1].at.value()) }

@@ -94,10 +94,6 @@ fn first_out_of_order(knots: [Fraction]) -> Fraction? {
   claim (result is none) == in_order(knots)
 
   for i in 1..knots.size {
-    invariant every k in 0..min(i, knots.size) {
-      every j in 0..k { knots[j].value().at_most(knots[k].value()) }
-    }
-
     if knots[i].is_below(knots[i - 1]) { return knots[i] }
   }
 
@@ -121,8 +117,6 @@ fn fewest_knots(curve: Piecewise, degree: Size) -> List<Fraction> {
   repeat(edit knots, degree + 1, curve.start())
   joints = curve.joints()
   for i, joint in joints {
-    invariant knots.size > degree and knots[degree] == curve.pieces[0].start and in_order(knots)
-    invariant every knot in knots { knot.value().at_most(curve.pieces[i].start.value()) }
     invariant every k in 0..i {
       repeats(knots, joints[k].at.value()) >= degree - joints[k].smoothness
     }
@@ -170,13 +164,6 @@ pub fn BSpline.on_knots(curve: Piecewise, degree: Size, take knots: List<Fractio
 
   var coefficients = List<Fraction>()
   for i in 0..knots.size - degree - 1 {
-    invariant coefficients.size == i
-    invariant every k, coefficient in coefficients {
-      coefficient.value().same(
-        curve.polynomial(:after, knots[k].value()).formula().blossom(knots[k + 1..k + degree + 1])
-      )
-    }
-
     index = curve.index_at(knots[i])
     proof piecewise.piece_holds(curve.pieces, index, :after, knots[i].value())
     coefficients.push(curve.pieces[index].polynomial.blossom(knots[i + 1..i + degree + 1]))
@@ -250,7 +237,6 @@ pub fn BSpline.piecewise(self) -> Piecewise {
       }
     }
 
-    invariant every piece in pieces { piece.polynomial.terms.size <= @degree + 1 }
     invariant if @is_valid() {
       if pieces.size == 0 {
         @knot(span).same(@knot(@degree))
@@ -299,11 +285,9 @@ fn BSpline.polynomial_on(self, span: Int) -> Polynomial {
   }
 
   for level in 1..@degree + 1 {
-    invariant blends.size == @degree + 1
     invariant every k in level - 1..@degree + 1 { @is_blend(blends[k], level - 1, first + k) }
 
     for j in reverse level..@degree + 1 {
-      invariant blends.size == @degree + 1
       invariant every k in level - 1..j { @is_blend(blends[k], level - 1, first + k) }
       invariant every k in j..@degree + 1 { @is_blend(blends[k], level, first + k) }
 
@@ -342,7 +326,6 @@ proof fn blends_make_blend(
   claim form.is_blend(blend, level, index)
 
   prove every x: Ratio { blend.value(x).same(form.blend(level, index, x)) } by {
-    unfold form.blend(level, index, x)
     share = ratio.ramp(from, to, x)
     ratio.blends_are_same(
       left.value(x),
@@ -350,11 +333,6 @@ proof fn blends_make_blend(
       right.value(x),
       form.blend(level - 1, index, x),
       share,
-    )
-    ratio.same_is_transitive(
-      blend.value(x),
-      left.value(x).toward(right.value(x), share),
-      form.blend(level, index, x),
     )
   }
 }
@@ -388,19 +366,8 @@ proof fn joints_are_allowed_for(knots: [Fraction], degree: Int, curve: Piecewise
   prove every x: Ratio { curve.is_smooth_at(x, degree - repeats(knots, x)) } by {
     prove every piece in curve.pieces {
       if piece.start.value().same(x) { repeats(knots, piece.start.value()) == repeats(knots, x) }
-    } by {
-      same_point_same_repeats(knots, piece.start.value(), x)
     }
 
     piecewise.is_as_smooth_as_pieces(curve, x, degree - repeats(knots, x))
-  }
-}
-
-proof fn same_point_same_repeats(knots: [Fraction], x: Ratio, y: Ratio) {
-  require x.same(y)
-  claim repeats(knots, x) == repeats(knots, y)
-
-  prove every knot in knots { knot.value().same(x) == knot.value().same(y) } by {
-    ratio.same_carries_over(knot.value(), knot.value(), x, y)
   }
 }

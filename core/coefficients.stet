@@ -132,20 +132,17 @@ proof fn blend_of_blossoms(form: BSpline, piece: Formula, level: Int, index: Int
 
   whole = piece.padded(form.degree + 1)
   inner = whole.fixed_at_all(form.window(level, index))
-  unfold form.blend(level, index, x)
   if level == 0 {
     prove inner.value(x) == piece.blossom(form.window(0, index))
   } else {
     from = form.knot(index)
     to = form.knot(index + form.degree + 1 - level)
     share = ratio.ramp(from, to, x)
-    entry_has_parents(form, level, index)
     blend_of_blossoms(form, piece, level - 1, index - 1, x)
     blend_of_blossoms(form, piece, level - 1, index, x)
     formula.first_point_can_be_last(whole, form.window(level - 1, index - 1))
     prove form.window(level - 1, index - 1)[1..] == form.window(level, index)
     prove form.window(level - 1, index)[..form.degree - level] == form.window(level, index)
-    prove whole.fixed_at_all(form.window(level - 1, index)) == inner.fixed(to)
     formula.value_is_blend(inner, from, to, x)
     ratio.blends_are_same(
       form.blend(level - 1, index - 1, x),

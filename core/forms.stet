@@ -125,7 +125,6 @@ fn pad(edit terms: List<Integer>, size: Int) {
 
   while terms.size < size {
     decreases size - terms.size
-    invariant is_padding(old terms, terms)
 
     terms.push(Integer.from_int(0))
   }
@@ -176,7 +175,6 @@ pub fn divided(terms: [Integer], factor: Integer) -> List<Integer> {
   var quotients = List<Integer>()
   for i, term in terms {
     invariant quotients.size == i
-    invariant every k in 0..i { quotients[k].value() * factor.value() == terms[k].value() }
     invariant every at: Pair {
       form_at(quotients, at) * factor.value() == form_at(terms[..i], at)
     }
@@ -239,7 +237,6 @@ pub proof fn order_carries_over(a: Int, small: [Integer], b: Int, large: [Intege
   if small.size > 0 {
     last = small.size - 1
     order_carries_over(a, small[..last], b, large[..last], at)
-    mul_monotonic(a * form_at(small[..last], at), b * form_at(large[..last], at), at.d)
     mul_monotonic(a * small[last].value(), b * large[last].value(), at.n.power(last))
   }
 }

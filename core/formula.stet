@@ -142,7 +142,6 @@ proof fn difference_has_value(a: Formula, b: Formula, x: Ratio) {
   sums_are_linear(a.minus(b).terms, b.denominator, left.terms, -a.denominator, right.terms, x)
   prove a.minus(b).value(x).same(left.value(x).minus(right.value(x)))
   padding_keeps_value(a, size, x)
-  padding_keeps_value(b, size, x)
   ratio.sums_are_same(left.value(x), a.value(x), right.value(x), b.value(x))
   ratio.same_is_transitive(
     a.minus(b).value(x),
@@ -180,8 +179,6 @@ proof fn only_zero_is_always_zero(terms: [Int]) {
     small = Ratio { top: 1, bottom: max(terms[last], -terms[last]) + 1 }
     prove sum_at(terms, small) == 0
     powers_of_one(last)
-    prove terms[last] == 0
-    prove every x: Ratio { sum_at(terms[..last], x) == 0 } by { prove sum_at(terms, x) == 0 }
     only_zero_is_always_zero(terms[..last])
   }
 }
@@ -199,10 +196,6 @@ pub proof fn same_terms_same_derivative(a: Formula, b: Formula) {
 
   prove every i in 0..max(a.terms.size, b.terms.size) - 1 {
     a.derivative().term(i) * b.denominator == b.derivative().term(i) * a.denominator
-  } by {
-    prove a.term(i + 1) * b.denominator == b.term(i + 1) * a.denominator
-    prove a.derivative().term(i) == (i + 1) * a.term(i + 1)
-    prove b.derivative().term(i) == (i + 1) * b.term(i + 1)
   }
 }
 
@@ -211,7 +204,6 @@ pub proof fn same_values_same_slope(a: Formula, b: Formula, x: Ratio) {
   claim a.slope(x).same(b.slope(x))
 
   same_values_same_terms(a, b)
-  same_terms_same_derivative(a, b)
   same_terms_same_value(a.derivative(), b.derivative(), x)
 }
 
@@ -231,9 +223,7 @@ proof fn slopes_subtract(change: Formula, a: Formula, b: Formula, x: Ratio) {
     prove b.derivative().term(i) == (i + 1) * b.term(i + 1)
   }
 
-  prove a.minus(b).derivative() == slopes
   difference_has_value(a.derivative(), b.derivative(), x)
-  ratio.same_is_transitive(change.slope(x), slopes.value(x), a.slope(x).minus(b.slope(x)))
 }
 
 pub proof fn derivatives_subtract(change: Formula, a: Formula, b: Formula, order: Int) {
@@ -261,12 +251,6 @@ pub proof fn shift_keeps_slope(shifted: Formula, formula: Formula, shift: Ratio,
   claim shifted.slope(x).same(formula.slope(x))
 
   level = Formula { terms: [shift.top], denominator: shift.bottom }
-  prove every y: Ratio {
-    level.value(y).same(shifted.value(y).minus(formula.value(y)))
-  } by {
-    prove level.value(y) == shift
-    prove shifted.value(y).same(formula.value(y).plus(shift))
-  }
 
   slopes_subtract(level, shifted, formula, x)
   ratio.zero_difference(level.slope(x), shifted.slope(x), formula.slope(x))
@@ -293,7 +277,6 @@ pub proof fn same_point_agrees(a: Formula, b: Formula, x: Ratio, y: Ratio, order
 
   prove every k in 0..order + 1 { a.derived(k).value(y).same(b.derived(k).value(y)) } by {
     same_point_same_sum(a.derived(k).terms, x, y)
-    same_point_same_sum(b.derived(k).terms, x, y)
     ratio.same_carries_over(
       a.derived(k).value(x),
       a.derived(k).value(y),
@@ -319,30 +302,14 @@ pub proof fn agreement_carries_over(
     a.derived(k).value(x).same(b.derived(k).value(x))
       == like_a.derived(k).value(x).same(like_b.derived(k).value(x))
   } by {
-    same_terms_same_derived(a, like_a, k)
     same_terms_same_derived(b, like_b, k)
     same_terms_same_value(a.derived(k), like_a.derived(k), x)
-    same_terms_same_value(b.derived(k), like_b.derived(k), x)
-    ratio.same_carries_over(
-      a.derived(k).value(x),
-      like_a.derived(k).value(x),
-      b.derived(k).value(x),
-      like_b.derived(k).value(x),
-    )
   }
 }
 
 pub proof fn both_are_same_as(a: Formula, b: Formula, third: Formula) {
   require a.same(third), b.same(third)
   claim a.same(b)
-
-  prove every x: Ratio { a.value(x).same(b.value(x)) } by {
-    same_terms_same_value(a, third, x)
-    same_terms_same_value(b, third, x)
-    ratio.same_is_transitive(a.value(x), third.value(x), b.value(x))
-  }
-
-  same_values_same_terms(a, b)
 }
 
 proof fn same_terms_same_derived(a: Formula, b: Formula, order: Int) {

@@ -90,7 +90,6 @@ pub proof fn gluing_is_undone(a: Formula, b: Formula, from: Ratio, to: Ratio) {
   size = a.terms.size
   width = to.minus(from).top
   glued = a.glued(b, from, to)
-  prove width > 0
   prove every i in -1..size { mismatch(a, b, from, to, i) == 0 } by {
     if 0 <= i < size - 1 { shared_form_has_no_mismatch(a, b, from, to, i) }
   }
@@ -99,7 +98,6 @@ pub proof fn gluing_is_undone(a: Formula, b: Formula, from: Ratio, to: Ratio) {
     glued.fixed(from).terms[i] == a.terms[i] * (b.denominator * width * from.bottom * size)
       and glued.fixed(to).terms[i] == b.terms[i] * (a.denominator * width * to.bottom * size)
   } by {
-    prove mismatch(a, b, from, to, i) == 0 and mismatch(a, b, from, to, i - 1) == 0
     glued_term(a, b, from, to, i)
   }
 
@@ -146,8 +144,6 @@ proof fn expanding_keeps_terms(formula: Formula, expanded: Formula, factor: Int)
   require expanded.denominator == formula.denominator * factor
   require every i, term in formula.terms { expanded.terms[i] == term * factor }
   claim expanded.same(formula)
-
-  unfold expanded.same(formula)
 }
 
 // Fixing a point at x loses nothing about the derivatives there, apart from the highest.

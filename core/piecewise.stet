@@ -3,7 +3,7 @@
 import ./formula
 import ./fraction { Fraction }
 import ./polynomial { Polynomial }
-import ./ratio { Ratio, at_most_is_transitive }
+import ./ratio { Ratio }
 
 // A piece holds from its start up to, but not at, the start of the next.
 pub data Piece { start: Fraction, polynomial: Polynomial }
@@ -96,7 +96,6 @@ pub fn Piecewise.merged(self) -> Piecewise {
 
   var kept = [@pieces[0]].list()
   for i in 1..@pieces.size {
-    invariant kept.size > 0 and kept[kept.size - 1].polynomial == @pieces[i - 1].polynomial
     invariant kept[kept.size - 1].start.value().at_most(@pieces[i - 1].start.value())
     invariant every x: Ratio {
       polynomial_of(kept, :before, x) == polynomial_of(@pieces[..i], :before, x)
@@ -107,9 +106,6 @@ pub fn Piecewise.merged(self) -> Piecewise {
     }
 
     piece = @pieces[i]
-    spec previous = kept[kept.size - 1].start.value()
-    proof at_most_is_transitive(previous, @pieces[i - 1].start.value(), piece.start.value())
-
     if piece.polynomial != kept[kept.size - 1].polynomial { kept.push(piece) }
   }
 
@@ -271,6 +267,7 @@ pub fn Piecewise.integral(self, initial: Fraction) -> Piecewise {
       pieces[0].polynomial.value(@pieces[0].start.value()).same(initial.value())
     }
 
+    // Each piece starts at the value where the one before it ended.
     invariant if 0 < index < @pieces.size {
       reached.value().same(pieces[index - 1].polynomial.value(@pieces[index].start.value()))
     }
@@ -310,9 +307,6 @@ pub fn Piecewise.joints(self) -> List<Joint> {
 
   var joints = List<Joint>()
   for i in 1..@pieces.size {
-    invariant joints.size == i - 1
-    invariant every k, joint in joints { joint.at == @pieces[k + 1].start and @has_joint(joint) }
-
     at = @pieces[i].start
     joint = Joint { at, smoothness: @pieces[i - 1].polynomial.contact(@pieces[i].polynomial, at) }
     prove @has_joint(joint) by {
@@ -424,7 +418,6 @@ pub proof fn sides_meet_at_start(pieces: [Piece], x: Ratio) {
   if before < after {
     starts_rise(pieces, before + 1, after)
     if before + 1 < after { starts_rise(pieces, before + 1, after - 1) }
-    ratio.same_is_both_ways(pieces[after].start.value(), x)
   }
 }
 
@@ -448,7 +441,6 @@ pub proof fn is_as_smooth_as_pieces(curve: Piecewise, x: Ratio, order: Int) {
   before = index_of(curve.pieces, :before, x)
   after = index_of(curve.pieces, :after, x)
   if before != after {
-    unfold curve.pieces[before].meets(curve.pieces[after], order)
     formula.same_point_agrees(
       curve.pieces[before].polynomial.formula(),
       curve.pieces[after].polynomial.formula(),
@@ -487,8 +479,6 @@ pub proof fn only_jumps_break_continuity(curve: Piecewise, joints: [Joint]) {
 
   prove every joint in joints {
     curve.is_smooth_at(joint.at.value(), 0) == (joint.smoothness >= 0)
-  } by {
-    unfold curve.has_joint(joint)
   }
 
   if every joint in joints { joint.smoothness >= 0 } {

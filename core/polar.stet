@@ -37,10 +37,6 @@ pub spec fn Formula.blossom(self, points: [Fraction]) -> Ratio {
 
 proof fn fixing_commutes(formula: Formula, p: Ratio, q: Ratio) {
   claim formula.fixed(p).fixed(q) == formula.fixed(q).fixed(p)
-
-  prove every i in 0..formula.terms.size - 2 {
-    formula.fixed(p).fixed(q).terms[i] == formula.fixed(q).fixed(p).terms[i]
-  }
 }
 
 pub proof fn first_point_can_be_last(formula: Formula, points: [Fraction]) {
@@ -51,7 +47,6 @@ pub proof fn first_point_can_be_last(formula: Formula, points: [Fraction]) {
   last = points.size - 1
   if last > 0 {
     first_point_can_be_last(formula, points[..last])
-    prove points[..last][1..] == points[1..][..last - 1]
     fixing_commutes(
       formula.fixed_at_all(points[..last][1..]),
       points[0].value(),
@@ -84,8 +79,6 @@ proof fn fixed_sum(formula: Formula, point: Ratio, x: Ratio) {
 
   degree = formula.terms.size - 1
   fixed_part(formula, point, x, degree)
-  prove formula.fixed(point).terms[..degree] == formula.fixed(point).terms
-  prove formula.derivative().terms[..degree] == formula.derivative().terms
 }
 
 // value + (point - x) · slope / degree, with `weight` of the degree's shares of the value.
@@ -180,7 +173,6 @@ pub proof fn value_is_blend(formula: Formula, from: Ratio, to: Ratio, x: Ratio) 
   share = ratio.ramp(from, to, x)
   fixed_sum(formula, from, x)
   fixed_sum(formula, to, x)
-  prove to.minus(from).top > 0
   prove value.bottom == slope.bottom * x.bottom
   prove left.bottom == slope.bottom * degree * from.bottom
     and right.bottom == slope.bottom * degree * to.bottom
@@ -207,10 +199,8 @@ proof fn slopes_cancel(
   width = to.minus(from).top
   top = to.minus(x).top * left.top + x.minus(from).top * right.top
   prove top * x.bottom == degree * width * value.top * x.bottom
-  prove top == degree * width * value.top
   blend = Ratio { top, bottom: slope.bottom * degree * x.bottom * width }
   ratio.blend_over_common_bottom(left, right, from, to, x, slope.bottom * degree, blend)
-  ratio.expanding_keeps_value(value, blend, degree * width)
   ratio.same_is_transitive(value, blend, left.toward(right, ratio.ramp(from, to, x)))
 }
 
@@ -260,14 +250,6 @@ proof fn leanings_are_same(
 
   factor = Ratio { top: weight, bottom: 1 }
   share = Ratio { top: 1, bottom: degree }
-  ratio.products_are_same(a, b, factor, factor)
-  if offset.top != 0 { ratio.products_are_same(a_slope, b_slope, offset, offset) }
-  ratio.sums_are_same(
-    a.times(factor),
-    b.times(factor),
-    a_slope.times(offset),
-    b_slope.times(offset),
-  )
   ratio.products_are_same(
     a.times(factor).plus(a_slope.times(offset)),
     b.times(factor).plus(b_slope.times(offset)),

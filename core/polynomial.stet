@@ -126,8 +126,6 @@ pub fn Polynomial.ramp(from: Fraction, to: Fraction) -> Polynomial {
   width = to.numerator.mul(from.denominator).sub(from.numerator.mul(to.denominator))
   prove every x: Ratio {
     quotient_at(terms, width.value(), x) == ratio.ramp(from.value(), to.value(), x)
-  } by {
-    forms.linear_form(terms, Pair { n: x.top, d: x.bottom })
   }
 
   reduced(terms, width)
@@ -226,17 +224,7 @@ pub fn Polynomial.blended(self, other: Polynomial, from: Fraction, to: Fraction)
     exact_gap = other.value(x).minus(@value(x))
     exact_share = ratio.ramp(from.value(), to.value(), x)
     ratio.products_are_same(gap.value(x), exact_gap, share.value(x), exact_share)
-    same_is_transitive(
-      step.value(x),
-      gap.value(x).times(share.value(x)),
-      exact_gap.times(exact_share),
-    )
     ratio.sums_are_same(@value(x), @value(x), step.value(x), exact_gap.times(exact_share))
-    same_is_transitive(
-      blend.value(x),
-      @value(x).plus(step.value(x)),
-      @value(x).plus(exact_gap.times(exact_share)),
-    )
   }
 
   blend
@@ -247,12 +235,7 @@ pub fn Polynomial.derivative(self) -> Polynomial {
 
   if @degree() == 0 { return Polynomial.constant(Fraction.whole(0)) }
   var terms = List<Integer>()
-  for i in 0..@degree() {
-    invariant terms.size == i
-      and every k in 0..i { terms[k].value() == @formula().derivative().terms[k] }
-
-    terms.push(@terms[i + 1].mul_int(i + 1))
-  }
+  for i in 0..@degree() { terms.push(@terms[i + 1].mul_int(i + 1)) }
 
   prove every x: Ratio {
     quotient_at(terms, @denominator.value(), x) == @formula().slope(x)
@@ -337,11 +320,10 @@ fn Polynomial.root_multiplicity(self, x: Fraction) -> Int {
 
   var derivative = self
   for order in 0..=@degree() {
+    // This is the derivative of that order, in lowest terms.
     invariant every y: Ratio {
       derivative.formula().value(y).same(@formula().derived(order).value(y))
     }
-
-    invariant every k in 0..order { @formula().derived(k).value(x.value()).top == 0 }
 
     proof ratio.zero_is_only_itself(
       derivative.formula().value(x.value()),
@@ -403,9 +385,7 @@ pub fn Polynomial.blossom(self, points: [Fraction]) -> Fraction {
     spec before = whole.fixed_at_all(points[..done])
     degree = terms.size - 1
     for i in 0..degree {
-      invariant terms.size == degree + 1
       invariant every k in 0..i { terms[k].value() == before.fixed(point.value()).terms[k] }
-      invariant every k in i..terms.size { terms[k].value() == before.terms[k] }
 
       lower = terms[i].mul(point.denominator).mul_int(degree - i)
       terms[i] = lower.add(terms[i + 1].mul(point.numerator).mul_int(i + 1))

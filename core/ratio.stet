@@ -78,16 +78,6 @@ pub proof fn same_is_both_ways(a: Ratio, b: Ratio) {
 pub proof fn same_carries_over(a: Ratio, like_a: Ratio, b: Ratio, like_b: Ratio) {
   require a.same(like_a), b.same(like_b)
   claim a.same(b) == like_a.same(like_b)
-
-  if a.same(b) {
-    same_is_transitive(like_a, a, b)
-    same_is_transitive(like_a, b, like_b)
-  }
-
-  if like_a.same(like_b) {
-    same_is_transitive(a, like_a, like_b)
-    same_is_transitive(a, like_b, b)
-  }
 }
 
 pub proof fn common_factor_cancels(a: Ratio, b: Ratio, factor: Int) {
@@ -110,9 +100,7 @@ pub proof fn difference_adds_back(
   require b.same(like_b), difference.same(a.minus(b)), sum.same(like_b.plus(difference))
   claim sum.same(a)
 
-  sums_are_same(like_b, b, difference, a.minus(b))
   same_is_transitive(sum, like_b.plus(difference), b.plus(a.minus(b)))
-  same_is_transitive(sum, b.plus(a.minus(b)), a)
 }
 
 pub proof fn zero_difference(difference: Ratio, a: Ratio, b: Ratio) {
@@ -134,8 +122,6 @@ pub proof fn blends_are_same(a: Ratio, like_a: Ratio, b: Ratio, like_b: Ratio, s
   require a.same(like_a), b.same(like_b)
   claim a.toward(b, share).same(like_a.toward(like_b, share))
 
-  sums_are_same(b, like_b, a, like_a)
-  products_are_same(b.minus(a), like_b.minus(like_a), share, share)
   sums_are_same(a, like_a, b.minus(a).times(share), like_b.minus(like_a).times(share))
 }
 
@@ -154,11 +140,9 @@ pub proof fn blend_over_common_bottom(
   claim blend.same(a.toward(b, ramp(from, to, x)))
 
   share = Ratio { top: x.minus(from).top * to.bottom, bottom: x.bottom * to.minus(from).top }
-  prove ramp(from, to, x) == share
   prove share.bottom - share.top == to.minus(x).top * from.bottom
   blend_is_weighted(a, b, share)
   prove a.toward(b, share).top == blend.top * (a.bottom * common * from.bottom * to.bottom)
-  expanding_keeps_value(blend, a.toward(b, share), a.bottom * common * from.bottom * to.bottom)
 }
 
 proof fn blend_is_weighted(a: Ratio, b: Ratio, share: Ratio) {

@@ -27,10 +27,6 @@ spec fn BSpline.has_entry(self, level: Int, index: Int) -> Bool {
 proof fn entry_has_parents(form: BSpline, level: Int, index: Int) {
   require form.is_valid(), form.has_entry(level, index), level > 0
   claim form.has_entry(level - 1, index - 1) and form.has_entry(level - 1, index)
-
-  end = index + form.degree + 1 - level
-  prove form.knot(index - 1).at_most(form.knot(index))
-    and form.knot(end).at_most(form.knot(end + 1))
 }
 
 proof fn entry_has_value(form: BSpline, level: Int, index: Int, x: Ratio) {
@@ -80,15 +76,11 @@ proof fn fixing_gives_parent(form: BSpline, level: Int, index: Int) {
   from = form.knot(index)
   to = form.knot(index + form.degree + 1 - level)
   if level > 1 {
-    entry_has_parents(form, level, index)
     fixing_gives_parent(form, level - 1, index - 1)
     fixing_gives_parent(form, level - 1, index)
     formula.both_are_same_as(left.fixed(to), right.fixed(from), form.entry(level - 2, index - 1))
-  } else {
-    unfold left.fixed(to).same(right.fixed(from))
   }
 
-  unfold form.entry(level, index)
   formula.gluing_is_undone(left, right, from, to)
 }
 
@@ -111,11 +103,7 @@ proof fn entries_agree(form: BSpline, before: Int, after: Int, fixed: Int) {
     right = form.entry(level, after - fixed)
     p = form.knot(before + 1 + fixed)
     q = form.knot(after - fixed)
-    run_is_level(form.knots, before + 1, after, before + 1 + fixed)
     run_is_level(form.knots, before + 1, after, after - fixed)
-    ratio.same_is_both_ways(p, x)
-    ratio.same_is_both_ways(q, x)
-    ratio.same_is_both_ways(form.knot(before + 1), x)
     entries_agree(form, before, after, fixed + 1)
     fixing_gives_parent(form, level, before)
     fixing_gives_parent(form, level, after - fixed)
@@ -151,7 +139,6 @@ proof fn neighbors_meet(form: BSpline, before: Int, after: Int, left: Piece, rig
   if after - before <= form.degree {
     entries_agree(form, before, after, 0)
     piece_is_entry(form, before, left.polynomial)
-    piece_is_entry(form, after, right.polynomial)
     formula.agreement_carries_over(
       left.polynomial.formula(),
       form.entry(form.degree, before),
@@ -182,7 +169,4 @@ proof fn run_is_level(knots: [Fraction], first: Int, last: Int, i: Int) {
   require in_order(knots), 0 <= first <= i <= last < knots.size
   require knots[first].value().same(knots[last].value())
   claim knots[i].value().same(knots[last].value())
-
-  ratio.same_is_both_ways(knots[first].value(), knots[last].value())
-  ratio.same_is_both_ways(knots[i].value(), knots[last].value())
 }
