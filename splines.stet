@@ -206,7 +206,11 @@ pub fn Spline.joints(self) -> List<Joint> {
 }
 
 // Says whether two curves have the same domain and values, whatever their knots and degrees.
-pub fn Spline.is_same_curve(self, other: Spline) -> Bool { @curve == other.curve }
+pub fn Spline.is_same_curve(self, other: Spline) -> Bool {
+  claim if result { @is_unchanged_from(other) }
+
+  @curve == other.curve
+}
 
 // Returns the same curve with a knot added at each point. They can be in any order, and can repeat.
 pub fn Spline.with_knots(self, points: [Fraction]) -> Spline fails Problem {

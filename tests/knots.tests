@@ -75,3 +75,25 @@ test "a simpler form can overflow where the given one doesn't" {
   expect bend.simplified() fails :overflow(2)
   expect bend.thinned("0") fails :overflow(2)
 }
+
+test "curves differ if just one coefficient does, wherever it is" {
+  knots = List.filled_by(13, i => Fraction.whole(i))
+  level = Spline.new(2, knots, List.filled(10, Fraction.whole(0)))
+  changed = each(0..10)
+  bump = Spline.new(2, knots, List.filled_by(10, i => Fraction.whole(Int(i == changed))))
+  expect not bump.is_same_curve(level) and not level.is_same_curve(bump) and bump != level
+  expect bump.is_same_curve(bump.with_degree(4)) and bump != bump.with_degree(4)
+}
+
+test "a knot may be repeated degree + 1 times and no more, in any degree" {
+  degree = each(0..=20)
+  level = Spline.new(0, ["0", "2"], ["5"]).with_degree(degree)
+  full = level.with_knots(List.filled(degree + 1, Fraction.whole(1)))
+  extra: Fraction = each("0", "1", "2")
+  expect full.with_knots([extra]) fails :repeated_too_often(_)
+
+  var knots = copy full.knots(), coefficients = copy full.coefficients()
+  knots.insert(knots.find(extra) else panic("it's a knot already"), extra)
+  coefficients.push("5")
+  expect Spline.new(degree, knots, coefficients) fails :repeated_too_often(_)
+}

@@ -64,6 +64,7 @@ test "a corner is dropped at exactly the tolerance, and no sooner" {
   tent = Spline.polyline([("0", "0"), ("1", "1"), ("2", "0")])
   expect tent.thinned("0.999999").spline == tent and tent.thinned("0.999999").error == "0"
   expect tent.thinned("1").spline.joints() == [] and tent.thinned("1").error == "1"
+  expect tent.thinned("5").error == "1"
 }
 
 test "the two sides of a small jump meet halfway" {
