@@ -13,6 +13,7 @@
 5. Derivatives and integrals are exact.
 6. A joint is exactly as smooth as I'm told that it is.
 7. A coefficient that's too large is reported, and is never rounded or wrapped.
+8. The knots and coefficients that I take from a curve describe exactly that curve.
 
 ## Other rules
 - A curve has no value outside its domain, and is never extrapolated.
