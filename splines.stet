@@ -79,9 +79,10 @@ pub fn Spline.new(degree: Size, knots: [Fraction], coefficients: [Fraction]) -> 
     result.degree() == degree and result.knots() == knots and result.coefficients() == coefficients
   } else if fails :repeated_too_often(knot) {
     fraction.repeats(knots, knot.value()) > degree + 1
+  } else if fails :overflow(_) {
+    assemble failed _
   } else {
     not BSpline { degree, knots, coefficients }.is_valid()
-      or (fails :overflow(_) and assemble failed _)
   }
 
   form = BSpline { degree, knots, coefficients }

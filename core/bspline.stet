@@ -180,7 +180,7 @@ pub fn BSpline.check(self) fails Problem {
   } else if fails :repeated_too_often(knot) {
     repeats(@knots, knot.value()) > @degree + 1
   } else {
-    not @is_valid()
+    not @is_valid() and not fails :overflow(_)
   }
 
   expected = @coefficients.size + @degree + 1
