@@ -85,6 +85,8 @@ pub fn Spline.new(degree: Size, knots: [Fraction], coefficients: [Fraction]) -> 
     not BSpline { degree, knots, coefficients }.is_valid()
   }
 
+  claim before assemble(form, _) { form == BSpline { degree, knots, coefficients } }
+
   form = BSpline { degree, knots, coefficients }
   form.check()
   assemble(form, form.piecewise().merged())
@@ -117,8 +119,8 @@ pub fn Spline.from_pieces(breaks: [Fraction], polynomials: [List<Fraction>]) -> 
   from_curve(Piecewise.new(pieces, breaks[polynomials.size]))
 }
 
-// Every Spline is made here. So where a claim says `assemble failed _`, the call worked out its
-// result, and only then found that a coefficient was too large.
+// Every Spline is made here. Each call claims that it only overflows if this fails, and that it
+// only hands this its own result, so no curve along the way can cause an overflow.
 fn assemble(take form: BSpline, take curve: Piecewise) -> Spline fails Problem {
   spec coefficients = old form.coefficients
 
@@ -225,6 +227,10 @@ pub fn Spline.with_knots(self, points: [Fraction]) -> Spline fails Problem {
     succeeds or (fails :overflow(_) and assemble failed _)
   }
 
+  claim before assemble(form, curve) {
+    curve == @curve and form.degree == @degree() and is_permutation(form.knots, wanted)
+  }
+
   claim if succeeds {
     result.is_unchanged_from(self) and result.degree() == @degree()
   }
@@ -248,6 +254,7 @@ pub fn Spline.with_degree(self, degree: Size) -> Spline fails Problem {
     fails :degree_too_low(_)
   }
 
+  claim before assemble(form, curve) { curve == @curve and form.degree == degree }
   claim if succeeds { result.is_unchanged_from(self) and result.degree() == degree }
 
   if degree < @curve.degree() { fail :degree_too_low(@curve.degree()) }
@@ -258,6 +265,7 @@ pub fn Spline.with_degree(self, degree: Size) -> Spline fails Problem {
 // arithmetic and calculus return are already in this form.
 pub fn Spline.simplified(self) -> Spline fails Problem {
   claim succeeds or (fails :overflow(_) and assemble failed _)
+  claim before assemble(form, curve) { curve == @curve and not curve.fits_degree(form.degree - 1) }
   claim if succeeds {
     result.is_unchanged_from(self) and not @curve.fits_degree(result.degree() - 1)
   }
@@ -276,6 +284,7 @@ pub fn Spline.restricted(self, from: Fraction, to: Fraction) -> Spline fails Pro
     succeeds or (fails :overflow(_) and assemble failed _)
   }
 
+  claim before assemble(_, curve) { curve.is_part_of(@curve, from, to) }
   claim if succeeds { result.start() == from and result.end() == to }
   claim if succeeds { result.value(to.value()) == @value_before(to.value()) }
   claim if succeeds {
@@ -299,6 +308,7 @@ pub fn Spline.add(self, other: Spline) -> Spline fails Problem {
     fails :different_domains
   }
 
+  claim before assemble(_, curve) { curve.combines(:add, @curve, other.curve) }
   claim if succeeds { result.has_domain_of(self) }
   claim if succeeds {
     every x: Ratio { result.value(x).same(@value(x).plus(other.value(x))) }
@@ -315,6 +325,7 @@ pub fn Spline.sub(self, other: Spline) -> Spline fails Problem {
     fails :different_domains
   }
 
+  claim before assemble(_, curve) { curve.combines(:sub, @curve, other.curve) }
   claim if succeeds { result.has_domain_of(self) }
   claim if succeeds {
     every x: Ratio { result.value(x).same(@value(x).minus(other.value(x))) }
@@ -331,6 +342,7 @@ pub fn Spline.mul(self, other: Spline) -> Spline fails Problem {
     fails :different_domains
   }
 
+  claim before assemble(_, curve) { curve.combines(:mul, @curve, other.curve) }
   claim if succeeds { result.has_domain_of(self) }
   claim if succeeds {
     every x: Ratio { result.value(x).same(@value(x).times(other.value(x))) }
@@ -342,6 +354,7 @@ pub fn Spline.mul(self, other: Spline) -> Spline fails Problem {
 // Returns the curve with each value multiplied by `factor`.
 pub fn Spline.scaled(self, factor: Fraction) -> Spline fails Problem {
   claim succeeds or (fails :overflow(_) and assemble failed _)
+  claim before assemble(_, curve) { curve.adjusts(:mul, @curve, factor) }
   claim if succeeds { result.has_domain_of(self) }
   claim if succeeds {
     every x: Ratio { result.value(x).same(@value(x).times(factor.value())) }
@@ -353,6 +366,7 @@ pub fn Spline.scaled(self, factor: Fraction) -> Spline fails Problem {
 // Returns the curve with `amount` added to each value.
 pub fn Spline.offset(self, amount: Fraction) -> Spline fails Problem {
   claim succeeds or (fails :overflow(_) and assemble failed _)
+  claim before assemble(_, curve) { curve.adjusts(:add, @curve, amount) }
   claim if succeeds { result.has_domain_of(self) }
   claim if succeeds {
     every x: Ratio { result.value(x).same(@value(x).plus(amount.value())) }
@@ -370,6 +384,7 @@ pub fn Spline.derivative(self) -> Spline fails Problem {
     fails :jump(at) and not @is_smooth_at(at.value(), 0)
   }
 
+  claim before assemble(_, curve) { curve.is_derivative_of(@curve) }
   claim if succeeds {
     result.has_domain_of(self) and every x: Ratio { result.value(x).same(@slope(x)) }
   }
@@ -383,6 +398,7 @@ pub fn Spline.derivative(self) -> Spline fails Problem {
 // Returns the derivative of each piece. Integrating that doesn't bring the jumps back.
 pub fn Spline.derivative_ignoring_jumps(self) -> Spline fails Problem {
   claim succeeds or (fails :overflow(_) and assemble failed _)
+  claim before assemble(_, curve) { curve.is_derivative_of(@curve) }
   claim if succeeds {
     result.has_domain_of(self) and every x: Ratio { result.value(x).same(@slope(x)) }
   }
@@ -393,6 +409,7 @@ pub fn Spline.derivative_ignoring_jumps(self) -> Spline fails Problem {
 // Returns the antiderivative whose value at the start is `initial`.
 pub fn Spline.integral(self, initial: Fraction = "0") -> Spline fails Problem {
   claim succeeds or (fails :overflow(_) and assemble failed _)
+  claim before assemble(_, curve) { curve.is_integral_from(initial, @curve) }
   claim if succeeds { result.has_domain_of(self) and result.is_continuous() }
   claim if succeeds { result.value(@start().value()).same(initial.value()) }
   claim if succeeds {
@@ -475,6 +492,7 @@ pub fn Spline.thinned(self, tolerance: Fraction) -> Thinned fails Problem {
     succeeds or (fails :overflow(_) and assemble failed _)
   }
 
+  claim before assemble(_, curve) { curve.is_near(@curve, tolerance) }
   claim if succeeds {
     result.spline.has_domain_of(self) and result.error.value().at_most(tolerance.value())
   }
@@ -489,6 +507,7 @@ pub fn Spline.thinned(self, tolerance: Fraction) -> Thinned fails Problem {
 
   if tolerance.is_negative() { fail :negative_tolerance }
   approximation = thinning.thin(@curve, tolerance)
+  prove tolerance.value().negated().at_most(approximation.error.value().negated())
   Thinned { spline: from_curve(approximation.curve), error: approximation.error }
 }
 

@@ -48,6 +48,38 @@ pub spec fn Piecewise.is_integral_of(self, other: Piecewise, a: Ratio, b: Ratio)
   }
 }
 
+pub spec fn Piecewise.is_integral_from(self, initial: Fraction, other: Piecewise) -> Bool {
+  other.is_derivative_of(self)
+    and @is_continuous()
+    and @value(@pieces[0].start.value()).same(initial.value())
+}
+
+pub spec fn Piecewise.is_derivative_of(self, other: Piecewise) -> Bool {
+  @has_domain_of(other) and every x: Ratio { @value(x).same(other.slope(x)) }
+}
+
+pub spec fn Piecewise.combines(self, operation: Operation, a: Piecewise, b: Piecewise) -> Bool {
+  @has_domain_of(a) and every x: Ratio { @value(x).same(operation.exact(a.value(x), b.value(x))) }
+}
+
+pub spec fn Piecewise.adjusts(self, operation: Operation, a: Piecewise, b: Fraction) -> Bool {
+  @has_domain_of(a) and every x: Ratio { @value(x).same(operation.exact(a.value(x), b.value())) }
+}
+
+pub spec fn Piecewise.is_part_of(self, whole: Piecewise, from: Fraction, to: Fraction) -> Bool {
+  @pieces[0].start == from and @end == to and every x: Ratio {
+    if from.value().at_most(x) and not to.value().at_most(x) { @value(x) == whole.value(x) }
+  }
+}
+
+pub spec fn Piecewise.is_near(self, other: Piecewise, tolerance: Fraction) -> Bool {
+  @has_domain_of(other) and every x: Ratio {
+    if x.is_between(@pieces[0].start.value(), @end.value()) {
+      @value(x).is_within(tolerance.value(), other.value(x))
+    }
+  }
+}
+
 pub spec fn value_of(pieces: [Piece], x: Ratio) -> Ratio {
   require pieces.size > 0
 
