@@ -165,3 +165,21 @@ test "a large curve is thinned within the tolerance, and no joint is moved or ge
   expect thin.at("-1") == spline.at("-1") and thin.at("2") == spline.at("2")
   if tolerance == "4" { expect thin.knots().size < spline.knots().size }
 }
+
+// Steps whose heights share hardly a factor, so a running total gets 200 bits longer with each.
+// The last ones take the first ones back, except for one step of height 7.
+fn unlike_steps(count: Int) -> Spline {
+  base = model.power_of_two(200)
+  rising = List.filled_by(count, i => Fraction.whole(1).div(base.add(Fraction.whole(i))))
+  heights = rising + [Fraction.whole(7)] + rising.map(height => height.negated())
+  Spline.new(0, List.filled_by(heights.size + 1, i => Fraction.whole(i)), heights)
+}
+
+test "the area under many unlike steps is found quickly" {
+  steps = unlike_steps(1000)
+  expect steps.integral_over(steps.start(), steps.end()) == "7"
+}
+
+test "an integral that overflows near its start says so quickly" {
+  expect unlike_steps(1000).integral() fails :overflow(6)
+}
