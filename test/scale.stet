@@ -1,14 +1,16 @@
 // Times each operation on cubics with uneven knots, and checks the answers at a point in each span.
-// An argument changes the number of spans.
+// It then checks that no call slows down badly on numbers that share few factors. An argument
+// changes the number of spans.
 
 import random
 import splines { Fraction, Spline }
 
-// A slow wave with a little noise, whose knots and coefficients are decimals.
-fn wave(spans: Int, seed: u64) -> Spline {
+// A slow wave with a little noise, whose coefficients are decimals. Its knots are about a second
+// apart, and are timed by a clock with this many ticks in a millisecond.
+fn wave(spans: Int, seed: u64, ticks: Int = 1) -> Spline {
   var rng = random.new(seed), knots = List.filled(4, Fraction.whole(0))
   for i in 1..spans {
-    knots.push(Fraction.new(1000 * i + rng.below(900) - 450, 1000))
+    knots.push(Fraction.new((1000 * i - 450) * ticks + rng.below(900 * ticks), 1000 * ticks))
   }
 
   knots.grow_by(4, Fraction.whole(spans))
@@ -32,6 +34,50 @@ fn timed<T, E>(name: Str, work: fn() -> T fails E) -> T fails E {
   answer = work()
   Console.print("{name.pad_end(12)}{(Clock.monotonic() - started).ms()} ms")
   answer
+}
+
+// Says whether a call returns or fails within the time allowed.
+fn keeps_pace<T, E>(name: Str, allowed: Duration, work: fn() -> T fails E) -> Bool {
+  started = Clock.monotonic()
+  _ = work() catch _ {}
+  taken = Clock.monotonic() - started
+  if taken > allowed {
+    Log.line("{name} took {taken.ms()} ms, and was allowed {allowed.ms()}")
+  }
+
+  taken <= allowed
+}
+
+// With knots in microseconds, each piece of a product has denominators of its own, and a number
+// that takes in all the pieces is as long as the curve. A call that works with one of those for
+// every piece takes hundreds of times as long as the product did, and the others take a few times
+// at most.
+fn every_call_keeps_pace(spans: Int, points: [Fraction]) -> Bool {
+  a = wave(spans, 1, ticks: 1000)
+  b = wave(spans, 2, ticks: 1000)
+  started = Clock.monotonic()
+  curve = a.mul(b)
+  allowed = (Clock.monotonic() - started) * 40 + 1s
+
+  [
+    keeps_pace(
+      "new",
+      allowed,
+      () => Spline.new(curve.degree(), curve.knots(), curve.coefficients()),
+    ),
+    keeps_pace("at", allowed, () => points.map(x => curve.at(x))),
+    keeps_pace("joints", allowed, () => curve.joints()),
+    keeps_pace("with_knots", allowed, () => curve.with_knots(points)),
+    keeps_pace("with_degree", allowed, () => curve.with_degree(7)),
+    keeps_pace("restricted", allowed, () => curve.restricted("1/2", curve.end())),
+    keeps_pace("add", allowed, () => curve.add(a)),
+    keeps_pace("mul", allowed, () => curve.mul(a)),
+    keeps_pace("derivative", allowed, () => curve.derivative()),
+    keeps_pace("integral", allowed, () => curve.integral()),
+    keeps_pace("area", allowed, () => curve.integral_over(curve.start(), curve.end())),
+    keeps_pace("bounds", allowed, () => curve.bounds(curve.start(), curve.end(), "0.000001")),
+    keeps_pace("thinned", allowed, () => a.thinned("0.01")),
+  ].all(kept => kept)
 }
 
 fn main() -> u8 {
@@ -70,5 +116,5 @@ fn main() -> u8 {
     }
   }
 
-  0
+  if every_call_keeps_pace(spans, points) { 0 } else { 1 }
 }
