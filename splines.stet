@@ -422,39 +422,17 @@ pub fn Spline.integral(self, initial: Fraction = "0") -> Spline fails Problem {
 // Returns the definite integral from `from` to `to`. Swapping them changes its sign.
 pub fn Spline.integral_over(self, from: Fraction, to: Fraction) -> Fraction fails Problem {
   claim succeeds == (@covers(from.value()) and @covers(to.value()))
-  claim if succeeds and from == to { result.value().top == 0 }
-  claim if succeeds and from != to {
-    any integral: Piecewise {
-      integral.is_integral_of(@curve, from.value(), to.value())
-        and result.value().same(integral.value(to.value()).minus(integral.value(from.value())))
+  claim if succeeds {
+    every integral: Piecewise {
+      if integral.integrates(@curve) {
+        result.value().same(integral.value(to.value()).minus(integral.value(from.value())))
+      }
     }
   }
 
   @check_covers(from)
   @check_covers(to)
-  if from == to { return Fraction.whole(0) }
-
-  integral = @curve.restricted(from.min(to), from.max(to)).integral("0")
-  first = integral.at(from)
-  last = integral.at(to)
-  area = last.sub(first)
-
-  prove integral.is_integral_of(@curve, from.value(), to.value())
-  proof {
-    ratio.sums_are_same(
-      last.value(),
-      integral.value(to.value()),
-      first.value(),
-      integral.value(from.value()),
-    )
-    ratio.same_is_transitive(
-      area.value(),
-      last.value().minus(first.value()),
-      integral.value(to.value()).minus(integral.value(from.value())),
-    )
-  }
-
-  area
+  @curve.area(from, to)
 }
 
 // Returns bounds that the curve stays within from `from` to `to`, including both. With a slack,

@@ -256,6 +256,36 @@ pub proof fn shift_keeps_slope(shifted: Formula, formula: Formula, shift: Ratio,
   ratio.zero_difference(level.slope(x), shifted.slope(x), formula.slope(x))
 }
 
+// Two formulas that have the same derivative differ by a constant.
+pub proof fn same_slope_same_change(a: Formula, b: Formula, from: Ratio, to: Ratio) {
+  require a.derivative().same(b.derivative())
+  claim a.value(to).minus(a.value(from)).same(b.value(to).minus(b.value(from)))
+
+  gap = a.minus(b)
+  level = Formula { terms: [gap.term(0)], denominator: gap.denominator }
+  prove every i in 1..gap.terms.size { gap.terms[i] == 0 } by {
+    unfold a.derivative().same(b.derivative())
+    prove a.derivative().term(i - 1) == i * a.term(i)
+    prove b.derivative().term(i - 1) == i * b.term(i)
+    prove i * a.term(i) * b.denominator == i * b.term(i) * a.denominator
+  }
+
+  prove gap.same(level) by { unfold gap.same(level) }
+  prove every x: Ratio { a.value(x).minus(b.value(x)).same(level.value(x)) } by {
+    difference_has_value(a, b, x)
+    same_terms_same_value(gap, level, x)
+    ratio.same_is_transitive(a.value(x).minus(b.value(x)), gap.value(x), level.value(x))
+  }
+
+  prove level.value(from) == level.value(to)
+  ratio.same_is_transitive(
+    a.value(from).minus(b.value(from)),
+    level.value(to),
+    a.value(to).minus(b.value(to)),
+  )
+  ratio.equal_gaps_equal_changes(a.value(from), a.value(to), b.value(from), b.value(to))
+}
+
 proof fn same_point_same_sum(terms: [Int], x: Ratio, y: Ratio) {
   require x.same(y)
   decreases terms.size

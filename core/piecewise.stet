@@ -41,11 +41,15 @@ pub spec fn Piecewise.is_continuous(self) -> Bool {
   }
 }
 
-// Says whether this curve is continuous, and has the other's values for its slopes between a and b.
-pub spec fn Piecewise.is_integral_of(self, other: Piecewise, a: Ratio, b: Ratio) -> Bool {
-  @is_continuous() and every x: Ratio {
-    if a.at_most(x) != b.at_most(x) { @slope(x).same(other.value(x)) }
-  }
+// Says whether this curve is continuous, and each of its pieces has the other's for its slope.
+pub spec fn Piecewise.integrates(self, other: Piecewise) -> Bool {
+  @pieces.size == other.pieces.size
+    and every k, piece in @pieces { piece.integrates(other.pieces[k]) }
+    and every k in 1..@pieces.size { @pieces[k - 1].meets(@pieces[k], 0) }
+}
+
+pub spec fn Piece.integrates(self, other: Piece) -> Bool {
+  @start == other.start and @polynomial.formula().derivative().same(other.polynomial.formula())
 }
 
 pub spec fn Piecewise.is_integral_from(self, initial: Fraction, other: Piecewise) -> Bool {
@@ -279,7 +283,7 @@ pub fn Piecewise.derivative(self) -> Piecewise {
 
 // Returns the continuous antiderivative that starts at `initial`.
 pub fn Piecewise.integral(self, initial: Fraction) -> Piecewise {
-  claim result.has_domain_of(self) and result.is_continuous()
+  claim result.has_domain_of(self) and result.is_continuous() and result.integrates(self)
   claim every x: Ratio { result.slope(x).same(@value(x)) }
   claim result.value(@pieces[0].start.value()).same(initial.value())
 
@@ -292,6 +296,7 @@ pub fn Piecewise.integral(self, initial: Fraction) -> Piecewise {
       }
     }
 
+    invariant every k in 0..index { pieces[k].integrates(@pieces[k]) }
     invariant every k in 1..index { pieces[k - 1].meets(pieces[k], 0) }
     invariant if index == 0 {
       reached == initial
@@ -313,6 +318,10 @@ pub fn Piecewise.integral(self, initial: Fraction) -> Piecewise {
       )
     }
 
+    proof formula.same_values_same_terms(
+      polynomial.formula().derivative(),
+      piece.polynomial.formula(),
+    )
     reached = polynomial.at(@end_of(index))
     pieces.push(Piece { start: piece.start, polynomial })
   }
@@ -325,6 +334,84 @@ pub fn Piecewise.integral(self, initial: Fraction) -> Piecewise {
   }
 
   integral
+}
+
+// Returns the definite integral from `from` to `to`, which may be in either order.
+pub fn Piecewise.area(self, from: Fraction, to: Fraction) -> Fraction {
+  claim every integral: Piecewise {
+    if integral.integrates(self) {
+      result.value().same(integral.value(to.value()).minus(integral.value(from.value())))
+    }
+  }
+
+  first = @index_at(from)
+  last = @index_at(to)
+  area = if first <= last {
+    @area_of(first, from, last, to)
+  } else {
+    @area_of(last, to, first, from).negated()
+  }
+
+  prove every integral: Piecewise {
+    if integral.integrates(self) {
+      area.value().same(integral.value(to.value()).minus(integral.value(from.value())))
+    }
+  } by {
+    integral_piece_holds(integral, self, first, :after, from.value())
+    integral_piece_holds(integral, self, last, :after, to.value())
+    ratio.negation_swaps(area.value(), integral.value(to.value()), integral.value(from.value()))
+  }
+
+  area
+}
+
+// Returns the area from a point of one piece to a point of the same or a later one. A total can be
+// as long as all of its pieces' areas together, and reducing a long fraction is slow. So it adds
+// the two halves, which keeps most of the sums short.
+fn Piecewise.area_of(self, first: Int, from: Fraction, last: Int, to: Fraction) -> Fraction {
+  require 0 <= first <= last < @pieces.size
+  decreases last - first
+  claim every integral: Piecewise {
+    if integral.integrates(self) {
+      result.value().same(integral.rise(first, from.value(), last, to.value()))
+    }
+  }
+
+  if first == last { return @pieces[first].polynomial.area(from, to) }
+  middle = (first + last + 1) / 2
+  at = @pieces[middle].start
+  left = @area_of(first, from, middle - 1, at)
+  right = @area_of(middle, at, last, to)
+  area = left.add(right)
+
+  prove every integral: Piecewise {
+    if integral.integrates(self) {
+      area.value().same(integral.rise(first, from.value(), last, to.value()))
+    }
+  } by {
+    unfold integral.pieces[middle - 1].meets(integral.pieces[middle], 0)
+    prove integral.pieces[middle - 1].polynomial.formula()
+      .derived(0)
+      .value(at.value())
+      .same(integral.pieces[middle].polynomial.formula().derived(0).value(at.value()))
+    ratio.changes_add_up(
+      integral.pieces[first].polynomial.value(from.value()),
+      integral.pieces[middle - 1].polynomial.value(at.value()),
+      integral.pieces[middle].polynomial.value(at.value()),
+      integral.pieces[last].polynomial.value(to.value()),
+      left.value(),
+      right.value(),
+      area.value(),
+    )
+  }
+
+  area
+}
+
+spec fn Piecewise.rise(self, first: Int, from: Ratio, last: Int, to: Ratio) -> Ratio {
+  require 0 <= first <= last < @pieces.size
+
+  @pieces[last].polynomial.value(to).minus(@pieces[first].polynomial.value(from))
 }
 
 pub spec fn Piece.meets(self, next: Piece, order: Int) -> Bool {
@@ -435,6 +522,26 @@ pub proof fn piece_holds(pieces: [Piece], index: Int, side: Side, x: Ratio) {
 
     piece_holds(pieces[..last], index, side, x)
   }
+}
+
+pub proof fn integral_piece_holds(
+  integral: Piecewise,
+  curve: Piecewise,
+  index: Int,
+  side: Side,
+  x: Ratio,
+) {
+  require integral.integrates(curve), 0 <= index < curve.pieces.size
+  require holds_at(curve.pieces, index, side, x)
+  claim integral.polynomial(side, x) == integral.pieces[index].polynomial
+
+  prove integral.pieces[index].start == curve.pieces[index].start
+
+  if index + 1 < curve.pieces.size {
+    prove integral.pieces[index + 1].start == curve.pieces[index + 1].start
+  }
+
+  piece_holds(integral.pieces, index, side, x)
 }
 
 // Where the two sides of x have different pieces, the second one starts at x.

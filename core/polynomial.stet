@@ -271,6 +271,44 @@ pub fn Polynomial.integral(self, x: Fraction, value: Fraction) -> Polynomial {
   integral
 }
 
+// Returns the definite integral from `from` to `to`.
+pub fn Polynomial.area(self, from: Fraction, to: Fraction) -> Fraction {
+  claim every integral: Formula {
+    if integral.derivative().same(@formula()) {
+      result.value().same(integral.value(to.value()).minus(integral.value(from.value())))
+    }
+  }
+
+  antiderivative = @antiderivative()
+  first = antiderivative.at(from)
+  last = antiderivative.at(to)
+  area = last.sub(first)
+
+  spec own = antiderivative.formula()
+  spec change = own.value(to.value()).minus(own.value(from.value()))
+  proof {
+    formula.same_values_same_terms(own.derivative(), @formula())
+    ratio.sums_are_same(last.value(), own.value(to.value()), first.value(), own.value(from.value()))
+    same_is_transitive(area.value(), last.value().minus(first.value()), change)
+  }
+
+  prove every integral: Formula {
+    if integral.derivative().same(@formula()) {
+      area.value().same(integral.value(to.value()).minus(integral.value(from.value())))
+    }
+  } by {
+    formula.both_are_same_as(own.derivative(), integral.derivative(), @formula())
+    formula.same_slope_same_change(own, integral, from.value(), to.value())
+    same_is_transitive(
+      area.value(),
+      change,
+      integral.value(to.value()).minus(integral.value(from.value())),
+    )
+  }
+
+  area
+}
+
 fn Polynomial.antiderivative(self) -> Polynomial {
   claim every x: Ratio { result.formula().slope(x).same(@value(x)) }
 

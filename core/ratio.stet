@@ -103,6 +103,36 @@ pub proof fn difference_adds_back(
   same_is_transitive(sum, like_b.plus(difference), b.plus(a.minus(b)))
 }
 
+// The changes from a to b and from b to c make the change from a to c.
+pub proof fn changes_add_up(
+  a: Ratio,
+  b: Ratio,
+  like_b: Ratio,
+  c: Ratio,
+  first: Ratio,
+  second: Ratio,
+  sum: Ratio,
+) {
+  require b.same(like_b), first.same(b.minus(a)), second.same(c.minus(like_b))
+  require sum.same(first.plus(second))
+  claim sum.same(c.minus(a))
+
+  sums_are_same(c, c, b, like_b)
+  same_is_transitive(second, c.minus(like_b), c.minus(b))
+  sums_are_same(first, b.minus(a), second, c.minus(b))
+  same_is_transitive(sum, first.plus(second), b.minus(a).plus(c.minus(b)))
+  same_is_transitive(sum, b.minus(a).plus(c.minus(b)), c.minus(a))
+}
+
+pub proof fn equal_gaps_equal_changes(a: Ratio, b: Ratio, other_a: Ratio, other_b: Ratio) {
+  require a.minus(other_a).same(b.minus(other_b))
+  claim b.minus(a).same(other_b.minus(other_a))
+}
+
+pub proof fn negation_swaps(change: Ratio, a: Ratio, b: Ratio) {
+  claim change.same(a.minus(b)) == change.negated().same(b.minus(a))
+}
+
 pub proof fn zero_difference(difference: Ratio, a: Ratio, b: Ratio) {
   require difference.same(a.minus(b))
   claim (difference.top == 0) == a.same(b)
