@@ -6,7 +6,7 @@
 pub module
 
 import ./core/bounds
-import ./core/bspline { BSpline }
+import ./core/bspline { BSpline, is_short_enough }
 import ./core/fraction
 import ./core/hull
 import ./core/piecewise { Operation, Piece, Piecewise }
@@ -68,8 +68,6 @@ pub spec fn Spline.is_unchanged_from(self, other: Spline) -> Bool {
   @has_domain_of(other) and every x: Ratio { @value(x) == other.value(x) }
 }
 
-spec fn is_short_enough(coefficient: Fraction) -> Bool { coefficient.fits_in(max_coefficient_bits) }
-
 // Makes a curve from its B-spline form, which has coefficients.size + degree + 1 knots, in order.
 // Its domain is from knots[degree] to knots[coefficients.size]. So to have it span all the knots,
 // repeat the first and the last degree + 1 times.
@@ -120,7 +118,8 @@ pub fn Spline.from_pieces(breaks: [Fraction], polynomials: [List<Fraction>]) -> 
 }
 
 // Every Spline is made here. Each call claims that it only overflows if this fails, and that it
-// only hands this its own result, so no curve along the way can cause an overflow.
+// only hands this its own result. So no curve along the way can cause an overflow. Only `integral`
+// can find one sooner, as it works out its coefficients.
 fn assemble(take form: BSpline, take curve: Piecewise) -> Spline fails Problem {
   spec coefficients = old form.coefficients
 
@@ -133,10 +132,7 @@ fn assemble(take form: BSpline, take curve: Piecewise) -> Spline fails Problem {
       and not is_short_enough(coefficients[index])
   }
 
-  for index, coefficient in form.coefficients {
-    if coefficient.bit_length() > max_coefficient_bits { fail :overflow(index) }
-  }
-
+  for index, coefficient in form.coefficients { bspline.check_length(index, coefficient) }
   Spline { form, curve }
 }
 
@@ -408,15 +404,27 @@ pub fn Spline.derivative_ignoring_jumps(self) -> Spline fails Problem {
 
 // Returns the antiderivative whose value at the start is `initial`.
 pub fn Spline.integral(self, initial: Fraction = "0") -> Spline fails Problem {
-  claim succeeds or (fails :overflow(_) and assemble failed _)
+  claim succeeds or (fails :overflow(_) and (assemble failed _ or BSpline.integral failed _))
   claim before assemble(_, curve) { curve.is_integral_from(initial, @curve) }
+  claim before BSpline.integral(form, first) {
+    form.describes(@curve) and bspline.is_clamped(form.knots, form.degree) and first == initial
+  }
+
   claim if succeeds { result.has_domain_of(self) and result.is_continuous() }
   claim if succeeds { result.value(@start().value()).same(initial.value()) }
   claim if succeeds {
     every x: Ratio { result.slope(x).same(@value(x)) }
   }
 
-  from_curve(@curve.integral(initial))
+  // Zero is the one curve whose integral needs no higher degree.
+  if @curve == @curve.constant("0") { return from_curve(@curve.integral(initial)) }
+
+  // The form comes first, since it stops at an overflow. The pieces could go on growing to the end.
+  slopes = BSpline.simplest(@curve, @curve.degree())
+  form = slopes.integral(initial)
+  curve = @curve.integral(initial)
+  proof bspline.integral_describes(form, curve, slopes, @curve, initial)
+  assemble(form, curve)
 }
 
 // Returns the definite integral from `from` to `to`. Swapping them changes its sign.

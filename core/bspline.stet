@@ -1,12 +1,12 @@
 // The B-spline form of a curve, and its conversions to and from polynomial pieces.
 
-part coefficients, insertion, triangle
+part coefficients, insertion, integration, triangle
 
 import ./formula { Formula }
 import ./fraction { Fraction, repeats }
 import ./piecewise { Piece, Piecewise, value_of }
 import ./polynomial { Polynomial }
-import ./problem { Count, Problem }
+import ./problem { Count, Problem, max_coefficient_bits }
 import ./ratio { Ratio }
 
 // Span i is the stretch from knots[i] to knots[i + 1], where the curve depends on the coefficients
@@ -73,10 +73,23 @@ pub spec fn suit(knots: [Fraction], degree: Int, curve: Piecewise) -> Bool {
     and allow_for(knots, degree, curve)
 }
 
+// Says whether the first knot is repeated degree + 1 times, and none is repeated more often.
+pub spec fn is_clamped(knots: [Fraction], degree: Int) -> Bool {
+  0 <= degree < knots.size
+    and every i in 0..degree + 1 { knots[i] == knots[0] }
+    and every i in degree + 1..knots.size {
+      not knots[i].value().at_most(knots[i - degree - 1].value())
+    }
+}
+
 pub spec fn in_order(knots: [Fraction]) -> Bool {
   every j in 0..knots.size {
     every i in 0..j { knots[i].value().at_most(knots[j].value()) }
   }
+}
+
+pub spec fn is_short_enough(coefficient: Fraction) -> Bool {
+  coefficient.fits_in(max_coefficient_bits)
 }
 
 pub fn sorted(take knots: List<Fraction>) -> List<Fraction> {
@@ -107,16 +120,21 @@ pub fn BSpline.simplest(curve: Piecewise, degree: Size) -> BSpline {
     result.describes(curve) and allow_for(result.knots, degree, curve)
   }
 
+  claim result.has_blossoms_of(curve) and is_clamped(result.knots, degree)
+
   BSpline.on_knots(curve, degree, fewest_knots(curve, degree))
 }
 
 fn fewest_knots(curve: Piecewise, degree: Size) -> List<Fraction> {
   claim if curve.fits_degree(degree) { suit(result, degree, curve) }
+  claim is_clamped(result, degree)
 
   var knots = List<Fraction>()
   repeat(edit knots, degree + 1, curve.start())
   joints = curve.joints()
   for i, joint in joints {
+    invariant is_clamped(knots, degree)
+    invariant every knot in knots { knot.value().at_most(curve.pieces[i].start.value()) }
     invariant every k in 0..i {
       repeats(knots, joints[k].at.value()) >= degree - joints[k].smoothness
     }
@@ -159,7 +177,7 @@ fn repeat(edit knots: List<Fraction>, count: Int, knot: Fraction) {
 // at its inner knots, of any piece that it acts on.
 pub fn BSpline.on_knots(curve: Piecewise, degree: Size, take knots: List<Fraction>) -> BSpline {
   require knots.size > degree
-  claim result.degree == degree and result.knots == old knots
+  claim result.degree == degree and result.knots == old knots and result.has_blossoms_of(curve)
   claim if suit(old knots, degree, curve) { result.describes(curve) }
 
   var coefficients = List<Fraction>()
@@ -203,6 +221,55 @@ pub fn check_repeats(degree: Size, knots: [Fraction]) fails Problem {
 
     if knots[i] == knots[i - degree - 1] { fail :repeated_too_often(knots[i]) }
   }
+}
+
+pub fn check_length(index: Int, coefficient: Fraction) fails Problem {
+  claim if is_short_enough(coefficient) { succeeds } else { fails :overflow(at) and at == index }
+
+  if coefficient.bit_length() > max_coefficient_bits { fail :overflow(index) }
+}
+
+// Returns the form of the integral, for a form that repeats its end knots. Its coefficients are
+// running totals, which can get longer with each span, so this stops at the first that's too long.
+pub fn BSpline.integral(self, initial: Fraction) -> BSpline fails Problem {
+  require @knots.size == @coefficients.size + @degree + 1
+  claim if succeeds {
+    result.is_integral_of(self, initial)
+  } else {
+    fails :overflow(_) and check_length failed _
+  }
+
+  claim before check_length(index, coefficient) { coefficient.value().same(@total(initial, index)) }
+
+  order = @degree + 1
+  check_length(0, initial)
+  var totals = [initial].list()
+  for i, coefficient in @coefficients {
+    invariant totals.size == i + 1
+    invariant every k in 0..i + 1 { totals[k].value().same(@total(initial, k)) }
+
+    width = @knots[i + order].sub(@knots[i])
+    share = width.div(Fraction.whole(order))
+    area = coefficient.mul(share)
+    total = totals[i].add(area)
+    proof total_grows(
+      self,
+      initial,
+      i,
+      totals[i].value(),
+      width.value(),
+      share.value(),
+      area.value(),
+      total.value(),
+    )
+    check_length(i + 1, total)
+    totals.push(total)
+  }
+
+  var knots = [@knots[0]].list()
+  knots.extend(@knots)
+  knots.push(@knots[@knots.size - 1])
+  BSpline { degree: order, knots, coefficients: totals }
 }
 
 pub fn BSpline.end(self) -> Fraction { @knots[@coefficients.size] }

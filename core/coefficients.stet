@@ -9,14 +9,19 @@ spec fn BSpline.window(self, level: Int, index: Int) -> [Fraction] {
   @knots[index + 1..index + @degree + 1 - level]
 }
 
-proof fn blossoms_describe(form: BSpline, curve: Piecewise) {
-  require form.knots.size == form.coefficients.size + form.degree + 1,
-    suit(form.knots, form.degree, curve)
-  require every i, coefficient in form.coefficients {
-    coefficient.value()
-      .same(curve.polynomial(:after, form.knot(i)).formula().blossom(form.window(0, i)))
-  }
+spec fn BSpline.blossom_of(self, curve: Piecewise, index: Int) -> Ratio {
+  require 0 <= index, index + @degree < @knots.size
 
+  curve.polynomial(:after, @knot(index)).formula().blossom(@window(0, index))
+}
+
+pub spec fn BSpline.has_blossoms_of(self, curve: Piecewise) -> Bool {
+  @knots.size == @coefficients.size + @degree + 1
+    and every i, coefficient in @coefficients { coefficient.value().same(@blossom_of(curve, i)) }
+}
+
+proof fn blossoms_describe(form: BSpline, curve: Piecewise) {
+  require form.has_blossoms_of(curve), suit(form.knots, form.degree, curve)
   claim form.describes(curve)
 
   start = curve.pieces[0].start.value()
@@ -49,6 +54,9 @@ proof fn blossoms_describe(form: BSpline, curve: Piecewise) {
     }
 
     blend_of_blossoms(form, piece, form.degree, span, x)
+    prove form.window(form.degree, span).size == 0
+    prove form.value(x).same(piece.padded(form.degree + 1).value(x))
+    prove curve.value(x) == piece.value(x)
     formula.padding_keeps_value(piece, form.degree + 1, x)
     ratio.same_is_transitive(form.value(x), piece.padded(form.degree + 1).value(x), piece.value(x))
   }

@@ -337,6 +337,26 @@ pub proof fn agreement_carries_over(
   }
 }
 
+pub proof fn slopes_add_an_order(a: Formula, b: Formula, x: Ratio, order: Int) {
+  require a.value(x).same(b.value(x)), a.derivative().agrees(b.derivative(), x, order)
+  claim a.agrees(b, x, order + 1)
+
+  prove every k in 0..order + 2 { a.derived(k).value(x).same(b.derived(k).value(x)) } by {
+    if k > 0 {
+      derivative_can_be_first(a, k - 1)
+      derivative_can_be_first(b, k - 1)
+    }
+  }
+}
+
+proof fn derivative_can_be_first(formula: Formula, order: Int) {
+  require order >= 0
+  decreases order
+  claim formula.derived(order + 1) == formula.derivative().derived(order)
+
+  if order > 0 { derivative_can_be_first(formula, order - 1) }
+}
+
 pub proof fn both_are_same_as(a: Formula, b: Formula, third: Formula) {
   require a.same(third), b.same(third)
   claim a.same(b)

@@ -49,7 +49,9 @@ pub spec fn Piecewise.integrates(self, other: Piecewise) -> Bool {
 }
 
 pub spec fn Piece.integrates(self, other: Piece) -> Bool {
-  @start == other.start and @polynomial.formula().derivative().same(other.polynomial.formula())
+  @start == other.start
+    and @polynomial.terms.size <= other.polynomial.terms.size + 1
+    and @polynomial.formula().derivative().same(other.polynomial.formula())
 }
 
 pub spec fn Piecewise.is_integral_from(self, initial: Fraction, other: Piecewise) -> Bool {
@@ -534,6 +536,7 @@ pub proof fn integral_piece_holds(
   require integral.integrates(curve), 0 <= index < curve.pieces.size
   require holds_at(curve.pieces, index, side, x)
   claim integral.polynomial(side, x) == integral.pieces[index].polynomial
+  claim holds_at(integral.pieces, index, side, x)
 
   prove integral.pieces[index].start == curve.pieces[index].start
 
@@ -542,6 +545,25 @@ pub proof fn integral_piece_holds(
   }
 
   piece_holds(integral.pieces, index, side, x)
+}
+
+pub proof fn integral_is_smoother(integral: Piecewise, curve: Piecewise, x: Ratio, order: Int) {
+  require integral.integrates(curve), integral.is_continuous(), curve.is_smooth_at(x, order)
+  claim integral.is_smooth_at(x, order + 1)
+
+  integral_piece_holds(integral, curve, index_of(curve.pieces, :before, x), :before, x)
+  integral_piece_holds(integral, curve, index_of(curve.pieces, :after, x), :after, x)
+  before = integral.polynomial(:before, x).formula()
+  after = integral.polynomial(:after, x).formula()
+  formula.agreement_carries_over(
+    before.derivative(),
+    curve.polynomial(:before, x).formula(),
+    after.derivative(),
+    curve.polynomial(:after, x).formula(),
+    x,
+    order,
+  )
+  formula.slopes_add_an_order(before, after, x, order)
 }
 
 // Where the two sides of x have different pieces, the second one starts at x.

@@ -303,3 +303,133 @@ pub proof fn smooth_joint_shares_blossom(a: Formula, b: Formula, points: [Fracti
   prove left.fixed_at_all(points).value(x) == a.blossom(points)
   prove right.fixed_at_all(points).value(x) == b.blossom(points)
 }
+
+// Fixing points at x leaves the value at x as it was.
+pub proof fn fixing_at_x_keeps_value(formula: Formula, points: [Fraction], x: Ratio) {
+  require points.size < formula.terms.size, every point in points { point.value() == x }
+  decreases points.size
+  claim formula.fixed_at_all(points).value(x).same(formula.value(x))
+
+  last = points.size - 1
+  if last >= 0 {
+    before = formula.fixed_at_all(points[..last])
+    degree = before.terms.size - 1
+    fixing_at_x_keeps_value(formula, points[..last], x)
+    fixed_sum(before, x, x)
+    prove sum_at(before.fixed(x).terms, x) == degree * sum_at(before.terms, x)
+    prove x.bottom.power(degree) == x.bottom * x.bottom.power(degree - 1)
+    ratio.expanding_keeps_value(before.value(x), before.fixed(x).value(x), degree)
+    ratio.same_is_transitive(before.fixed(x).value(x), before.value(x), formula.value(x))
+  }
+}
+
+// Fixing points commutes with the derivative, but for a factor.
+proof fn derivative_commutes_with_all(formula: Formula, points: [Fraction]) {
+  spec degree = formula.terms.size - 1
+
+  require points.size < degree
+  decreases points.size
+
+  claim formula.fixed_at_all(points).derivative().terms
+    == formula.derivative().fixed_at_all(points).terms
+  claim formula.fixed_at_all(points).denominator * (degree - points.size)
+    == formula.derivative().fixed_at_all(points).denominator * degree
+
+  last = points.size - 1
+  if last >= 0 {
+    before = formula.fixed_at_all(points[..last])
+    slope = formula.derivative().fixed_at_all(points[..last])
+    point = points[last].value()
+    derivative_commutes_with_all(formula, points[..last])
+    derivative_commutes(before, point, 1)
+    prove before.derivative().fixed(point).terms == slope.fixed(point).terms
+  }
+}
+
+// Swapping one point for another moves a blossom by that of the slope at the other points.
+pub proof fn blossom_moves_by_slope(
+  formula: Formula,
+  slope: Formula,
+  from: [Fraction],
+  to: [Fraction],
+) {
+  spec degree = from.size
+
+  require degree > 0, to.size == degree, from[1..] == to[..degree - 1]
+  require formula.terms.size <= degree + 1,
+    slope.terms.size <= degree,
+    formula.derivative().same(slope)
+
+  claim formula.blossom(to)
+    .same(
+      formula.blossom(from)
+        .plus(
+          slope.blossom(from[1..]).times(to[degree - 1].value()
+            .minus(from[0].value())
+            .times(Ratio { top: 1, bottom: degree }))
+        )
+    )
+
+  inner = from[1..]
+  whole = formula.padded(degree + 1)
+  line = whole.fixed_at_all(inner)
+  a = from[0].value()
+  b = to[degree - 1].value()
+  share = b.minus(a).times(Ratio { top: 1, bottom: degree })
+  own = formula.derivative().blossom(inner)
+  first_point_can_be_last(whole, from)
+  derivative_commutes_with_all(whole, inner)
+  prove every i in 0..degree {
+    whole.derivative().terms[i] == formula.derivative().padded(degree).terms[i]
+  }
+
+  prove whole.derivative() == formula.derivative().padded(degree)
+  prove own.top == line.terms[1] and line.denominator == own.bottom * degree
+  prove whole.fixed_at_all(to) == line.fixed(b)
+  line_moves_by_slope(formula.blossom(from), formula.blossom(to), line.terms[0], own, a, b, degree)
+
+  agreement_carries_over(
+    formula.derivative(),
+    slope,
+    slope,
+    slope,
+    a,
+    inner.size - repeats(inner, a),
+  )
+  smooth_joint_shares_blossom(formula.derivative(), slope, inner, a)
+  ratio.products_are_same(own, slope.blossom(inner), share, share)
+  ratio.sums_are_same(
+    formula.blossom(from),
+    formula.blossom(from),
+    own.times(share),
+    slope.blossom(inner).times(share),
+  )
+  ratio.same_is_transitive(
+    formula.blossom(to),
+    formula.blossom(from).plus(own.times(share)),
+    formula.blossom(from).plus(slope.blossom(inner).times(share)),
+  )
+}
+
+proof fn line_moves_by_slope(
+  at_a: Ratio,
+  at_b: Ratio,
+  constant: Int,
+  slope: Ratio,
+  a: Ratio,
+  b: Ratio,
+  degree: Int,
+) {
+  require degree > 0
+  require at_a.top == a.bottom * constant + a.top * slope.top,
+    at_a.bottom == slope.bottom * degree * a.bottom
+  require at_b.top == b.bottom * constant + b.top * slope.top,
+    at_b.bottom == slope.bottom * degree * b.bottom
+  claim at_b.same(at_a.plus(slope.times(b.minus(a).times(Ratio { top: 1, bottom: degree }))))
+
+  ratio.expanding_keeps_value(
+    at_b,
+    at_a.plus(slope.times(b.minus(a).times(Ratio { top: 1, bottom: degree }))),
+    slope.bottom * degree * a.bottom * a.bottom,
+  )
+}

@@ -249,7 +249,7 @@ pub fn Polynomial.derivative(self) -> Polynomial {
 // Returns the antiderivative that has this value at x.
 pub fn Polynomial.integral(self, x: Fraction, value: Fraction) -> Polynomial {
   claim every y: Ratio { result.formula().slope(y).same(@value(y)) }
-  claim result.value(x.value()).same(value.value())
+  claim result.value(x.value()).same(value.value()) and result.terms.size <= @terms.size + 1
 
   through_zero = @antiderivative()
   reached = through_zero.at(x)
@@ -310,6 +310,7 @@ pub fn Polynomial.area(self, from: Fraction, to: Fraction) -> Fraction {
 }
 
 fn Polynomial.antiderivative(self) -> Polynomial {
+  claim result.terms.size <= @terms.size + 1
   claim every x: Ratio { result.formula().slope(x).same(@value(x)) }
 
   var factorial = Integer.from_int(1)

@@ -20,10 +20,15 @@ test "an integral starts where it's told, and differentiates to the curve" (sket
   spline = sketch.spline()
   integral = spline.integral("5/7")
   expect model.value(integral, "-1") == "5/7" and model.is_simplest(integral)
-  expect spline.integral() == integral.offset("-5/7")
+  expect model.is_consistent(integral) and spline.integral() == integral.offset("-5/7")
   expect integral.derivative() == spline.simplified()
   expect model.joints(integral)
     == spline.joints().map(joint => Joint { at: joint.at, smoothness: joint.smoothness + 1 })
+}
+
+test "the integral of zero is level, and has degree 0" {
+  zero = Spline.polyline([("0", "0"), ("1", "0"), ("2", "0")])
+  expect zero.integral("3") == Spline.new(0, ["0", "2"], ["3"])
 }
 
 test "the area under a B-spline is its width over its order" (sketch: Sketch) {
@@ -59,5 +64,6 @@ test "a derivative or an integral that's too large is an overflow, but an area n
 
   level = Spline.polyline([("0", huge), ("2", huge)])
   expect level.integral() fails :overflow(1)
+  expect level.integral(huge.mul("-2")) fails :overflow(0)
   expect level.integral_over("0", "2") == huge.mul("2")
 }
