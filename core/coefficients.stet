@@ -33,33 +33,41 @@ proof fn blossoms_describe(form: BSpline, curve: Piecewise) {
   prove every x: Ratio {
     if x.is_between(start, end) { curve.value(x).same(form.value(x)) }
   } by {
-    span = form.span_at(x, form.coefficients.size)
-    index = piecewise.index_of(curve.pieces, :after, x)
-    piece = curve.pieces[index].polynomial.formula()
-    span_holds(form, x, form.coefficients.size)
-    piecewise.starts_rise(curve.pieces, index, curve.pieces.size - 1)
-    prove not form.knot(span + 1).at_most(curve.pieces[index].start.value())
-    prove every i in span - form.degree..span + 1 {
-      item(form.coefficients, i).same(piece.blossom(form.window(0, i)))
-    } by {
-      first = piecewise.index_of(curve.pieces, :after, form.knot(i))
-      prove form.knot(i).at_most(x) and form.knot(span + 1).at_most(form.knot(i + form.degree + 1))
-      if first > index { piecewise.starts_rise(curve.pieces, index + 1, first) }
-      pieces_share_blossom(form, curve, i, first, index)
-      ratio.same_is_transitive(
-        item(form.coefficients, i),
-        curve.pieces[first].polynomial.formula().blossom(form.window(0, i)),
-        piece.blossom(form.window(0, i)),
-      )
-    }
-
-    blend_of_blossoms(form, piece, form.degree, span, x)
-    prove form.window(form.degree, span).size == 0
-    prove form.value(x).same(piece.padded(form.degree + 1).value(x))
-    prove curve.value(x) == piece.value(x)
-    formula.padding_keeps_value(piece, form.degree + 1, x)
-    ratio.same_is_transitive(form.value(x), piece.padded(form.degree + 1).value(x), piece.value(x))
+    blossoms_give_value(form, curve, x)
   }
+}
+
+proof fn blossoms_give_value(form: BSpline, curve: Piecewise, x: Ratio) {
+  require form.is_valid(), form.has_blossoms_of(curve), allow_for(form.knots, form.degree, curve)
+  require form.knot(form.degree).at_most(x), curve.pieces[0].start.value().at_most(x)
+  require curve.end.value().at_most(form.knot(form.coefficients.size))
+  claim curve.value(x).same(form.value(x))
+
+  span = form.span_at(x, form.coefficients.size)
+  index = piecewise.index_of(curve.pieces, :after, x)
+  piece = curve.pieces[index].polynomial.formula()
+  span_holds(form, x, form.coefficients.size)
+  piecewise.starts_rise(curve.pieces, index, curve.pieces.size - 1)
+  prove not form.knot(span + 1).at_most(curve.pieces[index].start.value())
+  prove every i in span - form.degree..span + 1 {
+    item(form.coefficients, i).same(piece.blossom(form.window(0, i)))
+  } by {
+    first = piecewise.index_of(curve.pieces, :after, form.knot(i))
+    prove form.knot(i).at_most(x) and form.knot(span + 1).at_most(form.knot(i + form.degree + 1))
+    if first > index { piecewise.starts_rise(curve.pieces, index + 1, first) }
+    pieces_share_blossom(form, curve, i, first, index)
+    ratio.same_is_transitive(
+      item(form.coefficients, i),
+      curve.pieces[first].polynomial.formula().blossom(form.window(0, i)),
+      piece.blossom(form.window(0, i)),
+    )
+  }
+
+  blend_of_blossoms(form, piece, form.degree, span, x)
+  prove form.value(x).same(piece.padded(form.degree + 1).value(x))
+  prove curve.value(x) == piece.value(x)
+  formula.padding_keeps_value(piece, form.degree + 1, x)
+  ratio.same_is_transitive(form.value(x), piece.padded(form.degree + 1).value(x), piece.value(x))
 }
 
 proof fn span_holds(form: BSpline, x: Ratio, count: Int) {

@@ -264,17 +264,13 @@ pub proof fn same_slope_same_change(a: Formula, b: Formula, from: Ratio, to: Rat
   gap = a.minus(b)
   level = Formula { terms: [gap.term(0)], denominator: gap.denominator }
   prove every i in 1..gap.terms.size { gap.terms[i] == 0 } by {
-    unfold a.derivative().same(b.derivative())
     prove a.derivative().term(i - 1) == i * a.term(i)
-    prove b.derivative().term(i - 1) == i * b.term(i)
     prove i * a.term(i) * b.denominator == i * b.term(i) * a.denominator
   }
 
-  prove gap.same(level) by { unfold gap.same(level) }
   prove every x: Ratio { a.value(x).minus(b.value(x)).same(level.value(x)) } by {
     difference_has_value(a, b, x)
     same_terms_same_value(gap, level, x)
-    ratio.same_is_transitive(a.value(x).minus(b.value(x)), gap.value(x), level.value(x))
   }
 
   prove level.value(from) == level.value(to)
@@ -283,7 +279,6 @@ pub proof fn same_slope_same_change(a: Formula, b: Formula, from: Ratio, to: Rat
     level.value(to),
     a.value(to).minus(b.value(to)),
   )
-  ratio.equal_gaps_equal_changes(a.value(from), a.value(to), b.value(from), b.value(to))
 }
 
 proof fn same_point_same_sum(terms: [Int], x: Ratio, y: Ratio) {
@@ -342,6 +337,7 @@ pub proof fn slopes_add_an_order(a: Formula, b: Formula, x: Ratio, order: Int) {
   claim a.agrees(b, x, order + 1)
 
   prove every k in 0..order + 2 { a.derived(k).value(x).same(b.derived(k).value(x)) } by {
+    // On both sides, this derivative is the slope's of one order less.
     if k > 0 {
       derivative_can_be_first(a, k - 1)
       derivative_can_be_first(b, k - 1)

@@ -45,17 +45,12 @@ proof fn total_grows(
 
   claim after.same(form.total(initial, i + 1))
 
-  unfold form.total(initial, i + 1)
   ratio.same_is_transitive(
     share.times(Ratio { top: form.degree + 1, bottom: 1 }),
     width,
     form.knot(i + form.degree + 1).minus(form.knot(i)),
   )
-  prove share.same(form.share(i))
-  ratio.products_are_same(coefficient, coefficient, share, form.share(i))
-  ratio.same_is_transitive(area, coefficient.times(share), coefficient.times(form.share(i)))
   ratio.sums_are_same(before, form.total(initial, i), area, coefficient.times(form.share(i)))
-  ratio.same_is_transitive(after, before.plus(area), form.total(initial, i + 1))
 }
 
 // The running totals of a curve's form describe the curve's integral.
@@ -111,12 +106,8 @@ proof fn knots_suit_integral(
     integral.fits_degree(degree + 1)
   claim suit(more, degree + 1, integral)
 
-  prove more.size == knots.size + 2
-  prove every i in 0..more.size { more[i] == knots[min(max(i - 1, 0), knots.size - 1)] }
-  prove in_order(more)
   prove every x: Ratio { integral.is_smooth_at(x, degree + 1 - repeats(more, x)) } by {
     inner_repeats(more, knots, x)
-    prove curve.is_smooth_at(x, degree - repeats(knots, x))
     piecewise.integral_is_smoother(integral, curve, x, degree - repeats(knots, x))
   }
 }
@@ -148,9 +139,7 @@ proof fn total_is_blossom(
   decreases count
   claim slopes.total(initial, count).same(form.blossom_of(integral, count))
 
-  unfold slopes.total(initial, count)
   if count == 0 {
-    prove form.window(0, 0) == slopes.knots[..form.degree]
     first_blossom_is_value(
       integral,
       form.window(0, 0),
@@ -226,7 +215,6 @@ proof fn blossom_grows(
   piece = integral.pieces[index].polynomial.formula()
   slope = curve.pieces[index].polynomial.formula()
   piecewise.integral_piece_holds(integral, curve, index, :after, knot)
-  prove piecewise.holds_at(integral.pieces, index, :after, knot)
   if first > index { piecewise.starts_rise(integral.pieces, index + 1, first) }
   pieces_share_blossom(form, integral, i, first, index)
 
@@ -239,7 +227,6 @@ proof fn blossom_grows(
   coefficient = item(slopes.coefficients, i)
   share = slopes.share(i)
   prove coefficient.same(slope.blossom(inner))
-  ratio.products_are_same(slope.blossom(inner), coefficient, share, share)
   ratio.sums_are_same(
     piece.blossom(form.window(0, i)),
     form.blossom_of(integral, i),

@@ -391,7 +391,6 @@ fn Piecewise.area_of(self, first: Int, from: Fraction, last: Int, to: Fraction) 
       area.value().same(integral.rise(first, from.value(), last, to.value()))
     }
   } by {
-    unfold integral.pieces[middle - 1].meets(integral.pieces[middle], 0)
     prove integral.pieces[middle - 1].polynomial.formula()
       .derived(0)
       .value(at.value())
@@ -537,12 +536,6 @@ pub proof fn integral_piece_holds(
   require holds_at(curve.pieces, index, side, x)
   claim integral.polynomial(side, x) == integral.pieces[index].polynomial
   claim holds_at(integral.pieces, index, side, x)
-
-  prove integral.pieces[index].start == curve.pieces[index].start
-
-  if index + 1 < curve.pieces.size {
-    prove integral.pieces[index + 1].start == curve.pieces[index + 1].start
-  }
 
   piece_holds(integral.pieces, index, side, x)
 }

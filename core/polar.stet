@@ -316,9 +316,7 @@ pub proof fn fixing_at_x_keeps_value(formula: Formula, points: [Fraction], x: Ra
     degree = before.terms.size - 1
     fixing_at_x_keeps_value(formula, points[..last], x)
     fixed_sum(before, x, x)
-    prove sum_at(before.fixed(x).terms, x) == degree * sum_at(before.terms, x)
     prove x.bottom.power(degree) == x.bottom * x.bottom.power(degree - 1)
-    ratio.expanding_keeps_value(before.value(x), before.fixed(x).value(x), degree)
     ratio.same_is_transitive(before.fixed(x).value(x), before.value(x), formula.value(x))
   }
 }

@@ -297,13 +297,8 @@ pub fn Polynomial.area(self, from: Fraction, to: Fraction) -> Fraction {
       area.value().same(integral.value(to.value()).minus(integral.value(from.value())))
     }
   } by {
-    formula.both_are_same_as(own.derivative(), integral.derivative(), @formula())
+    // Any two integrals differ by a constant, which cancels.
     formula.same_slope_same_change(own, integral, from.value(), to.value())
-    same_is_transitive(
-      area.value(),
-      change,
-      integral.value(to.value()).minus(integral.value(from.value())),
-    )
   }
 
   area

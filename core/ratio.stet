@@ -117,16 +117,8 @@ pub proof fn changes_add_up(
   require sum.same(first.plus(second))
   claim sum.same(c.minus(a))
 
-  sums_are_same(c, c, b, like_b)
-  same_is_transitive(second, c.minus(like_b), c.minus(b))
   sums_are_same(first, b.minus(a), second, c.minus(b))
-  same_is_transitive(sum, first.plus(second), b.minus(a).plus(c.minus(b)))
   same_is_transitive(sum, b.minus(a).plus(c.minus(b)), c.minus(a))
-}
-
-pub proof fn equal_gaps_equal_changes(a: Ratio, b: Ratio, other_a: Ratio, other_b: Ratio) {
-  require a.minus(other_a).same(b.minus(other_b))
-  claim b.minus(a).same(other_b.minus(other_a))
 }
 
 pub proof fn negation_swaps(change: Ratio, a: Ratio, b: Ratio) {
