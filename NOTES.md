@@ -1,11 +1,7 @@
 # Notes
 
 ## Open questions
-- **How large may a coefficient be?** The spec asks for overflow to be reported, and gives no width. Here it's 1,024 bits each for the numerator and the denominator. One product of two cubics with uneven decimal knots can already need more than 64.
-- **What's the sum of curves over different stretches?** Here it's refused, so that no part of a curve is lost unnoticed. The caller can restrict both first.
-- **What's the derivative across a jump?** Here it's refused, since a bound on it would hide an infinite slope. A separate call ignores the jumps.
-- **Should thinning give up on a slow curve?** Here it carries on until no knot can go. On a zigzag whose height is just over the tolerance, it may drop one knot in each pass, which takes 15 s for 2,000 points and four times that for twice as many. A limit on the passes would keep it quick, and leave most of those knots in.
-- **Should the degree have a limit?** The spec gives none, so here it has none. `with_degree(1000)` takes 15 s on a single line, and an absurd degree panics for lack of memory. A limit would make those a `Problem`, but would also refuse some products.
+- **Should a y that's too long for a coefficient be refused, even where the smooth curve wouldn't need it?** Here it's an `:overflow` with the point's index, since both kinds refuse the tables that a polyline refuses. A tolerance could otherwise round such a y away.
 
 ## Rules that must always hold
 1. At every point, a sum or a product of two curves is exactly the sum or the product of their values.
@@ -16,12 +12,20 @@
 6. A joint is exactly as smooth as I'm told that it is.
 7. A coefficient that's too large is reported, and is never rounded or wrapped.
 8. The knots and coefficients that I take from a curve describe exactly that curve.
+9. A curve drawn through a table passes exactly through each point, or within the tolerance that I gave. At a split, it arrives at the earlier point from the left.
+10. Between two neighboring points, a shape-keeping curve goes from one value to the other without overshooting or turning back.
+11. Except at a split, neither kind has a corner, and the smoothest has no jump in its second derivative.
 
 ## Other rules
 - A curve has no value outside its domain, and is never extrapolated.
 - Knots needn't be repeated at the ends, and `Spline.new` and `with_knots` keep them as given. Every other result has its first and last knots repeated degree + 1 times.
 - No knot may be repeated more than degree + 1 times, whether it's given or inserted.
-- A polyline can't jump at its first or last point, or have three points at one x.
+- A table can't split at its first or last point, or have three points at one x.
+- A table whose last x is below its first is reversed before anything else. So "start", "earlier" and "later" go by the reversed table, at a split too, and so does the x or the index in a refusal.
+- Two points at one x split a table even if they have the same y, so the curve may have a corner there.
+- A shape-keeping curve's slope at an inner point is 3(g + h) / ((g + 2h)/a + (2g + h)/b), where the lines before and after it have slopes a and b, and widths g and h. It's zero if a and b differ in sign, or either is zero. At an end it's twice the line's slope less the neighbor's, or zero if that has the opposite sign to the line's. Two points alone give their line.
+- With a positive tolerance, the smoothest curve is still exact at both ends of each side of a split, in its value and in its end condition. A side that's a straight line, or has just two points, isn't rounded at all.
+- The smoothest curve is rounded much more finely than the tolerance asks, so it usually misses by under a thousandth of it.
 - Bounds on a stretch that ends at a jump cover both sides of it. A curve that's restricted to end at a jump ends with the value before it.
 - A definite integral from a later point to an earlier one changes sign, while bounds and restrictions refuse such a stretch. Bounds may be asked of a single point.
 - Thinning is greedy, and may not find the fewest knots. It never moves or adds a knot, or tries a lower degree. It keeps the values at both ends unless the curve is made of level steps.
