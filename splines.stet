@@ -13,6 +13,7 @@ import ./core/piecewise { Operation, Piece, Piecewise }
 import ./core/polynomial { Polynomial }
 import ./core/problem
 import ./core/ratio
+import ./core/table { Table }
 import ./core/thinning
 
 pub type Fraction = fraction.Fraction
@@ -90,14 +91,11 @@ pub fn Spline.new(degree: Size, knots: [Fraction], coefficients: [Fraction]) -> 
   assemble(form, form.piecewise().merged())
 }
 
-// Makes a curve of straight lines through (x, y) points, which are in order of x. Two points with
-// the same x make a jump.
+// Makes a curve of straight lines through (x, y) points, which are in order of x. They're read in
+// reverse if the last x is below the first. Two points with the same x make a jump.
 pub fn Spline.polyline(points: [(Fraction, Fraction)]) -> Spline fails Problem {
-  [(start, _), .., (end, _)] = points else fail :empty_domain
-  var knots = [start].list()
-  for (x, _) in points { knots.push(x) }
-  knots.push(end)
-  Spline.new(1, knots, points.map(((_, y)) => y))
+  form = Table.new(points).polyline()
+  Spline.new(form.degree, form.knots, form.coefficients)
 }
 
 // Makes a curve from a polynomial for each stretch between two breaks, which have to rise. Each is

@@ -58,6 +58,16 @@ test "a polyline needs two points or more, in order" {
   expect Spline.polyline([("0", "1"), ("2", "1"), ("1", "1")]) fails :out_of_order(_)
 }
 
+test "a polyline reads a falling table in reverse" {
+  peak = Spline.polyline([("3", "0"), ("1", "4"), ("0", "0")])
+  expect peak.start() == "0" and peak.end() == "3"
+  expect peak.at("1/2") == "2" and peak.at("2") == "2"
+
+  expect Spline.polyline([("3", "4"), ("2", "5"), ("2", "2"), ("0", "1")])
+    == Spline.polyline([("0", "1"), ("2", "2"), ("2", "5"), ("3", "4")])
+  expect Spline.polyline([("3", "0"), ("1", "0"), ("2", "0"), ("0", "0")]) fails :out_of_order(_)
+}
+
 test "each piece is measured from its own start, and gets the knots that its joint needs" {
   ease = Spline.from_pieces(["1", "2", "3"], [["0", "0", "1"], ["1", "2", "-1"]])
   expect ease == Spline.new(2, ["1", "1", "1", "2", "3", "3", "3"], ["0", "0", "2", "2"])

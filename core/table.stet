@@ -1,0 +1,31 @@
+// Tables of points that a curve can be drawn through.
+
+import ./bspline { BSpline }
+import ./fraction { Fraction }
+import ./problem { Problem }
+
+pub data Point { x: Fraction, y: Fraction }
+
+// The points are in rising order of x. Two with the same x split the table, and each side of a
+// split has two points or more.
+pub type Table { pub readonly points: List<Point> }
+
+// Reads a table, in reverse if it falls. It's refused unless its polyline is a valid curve.
+pub fn Table.new(rows: [(Fraction, Fraction)]) -> Table fails Problem {
+  [(first, _), .., (last, _)] = rows else fail :empty_domain
+  var points = rows.map(((x, y)) => Point { x, y })
+  if last.is_below(first) { points.reverse() }
+
+  straight_lines(points).check()
+  for index, point in points { bspline.check_length(index, point.y) }
+  Table { points }
+}
+
+pub fn Table.polyline(self) -> BSpline { straight_lines(@points) }
+
+fn straight_lines(points: [Point]) -> BSpline {
+  var knots = [points[0].x].list()
+  for point in points { knots.push(point.x) }
+  knots.push(points[points.size - 1].x)
+  BSpline { degree: 1, knots, coefficients: points.map(point => point.y) }
+}
