@@ -13,6 +13,7 @@ import ./core/piecewise { Operation, Piece, Piecewise }
 import ./core/polynomial { Polynomial }
 import ./core/problem
 import ./core/ratio
+import ./core/shape
 import ./core/table { Table }
 import ./core/thinning
 
@@ -96,6 +97,13 @@ pub fn Spline.new(degree: Size, knots: [Fraction], coefficients: [Fraction]) -> 
 pub fn Spline.polyline(points: [(Fraction, Fraction)]) -> Spline fails Problem {
   form = Table.new(points).polyline()
   Spline.new(form.degree, form.knots, form.coefficients)
+}
+
+// Draws a curve with no corners through a table, which is read as `polyline` reads it. Between two
+// neighboring points, it goes from one value to the other without overshooting or turning back.
+// Two points with the same x split the table, and each side is drawn by itself.
+pub fn Spline.shape_keeping(points: [(Fraction, Fraction)]) -> Spline fails Problem {
+  from_curve(shape.curve(Table.new(points)))
 }
 
 // Makes a curve from a polynomial for each stretch between two breaks, which have to rise. Each is

@@ -29,3 +29,15 @@ fn straight_lines(points: [Point]) -> BSpline {
   knots.push(points[points.size - 1].x)
   BSpline { degree: 1, knots, coefficients: points.map(point => point.y) }
 }
+
+pub fn width(from: Point, to: Point) -> Fraction { to.x.sub(from.x) }
+
+// Returns the slope of the straight line between two points.
+pub fn secant(from: Point, to: Point) -> Fraction { to.y.sub(from.y).div(width(from, to)) }
+
+// Says whether the point at this index has a neighbor on each side, with no split between them.
+pub fn Table.is_inner(self, index: Int) -> Bool {
+  0 < index < @points.size - 1
+    and @points[index - 1].x.is_below(@points[index].x)
+    and @points[index].x.is_below(@points[index + 1].x)
+}
