@@ -14,6 +14,7 @@ import ./core/polynomial { Polynomial }
 import ./core/problem
 import ./core/ratio
 import ./core/shape
+import ./core/smooth { Ends }
 import ./core/table { Table }
 import ./core/thinning
 
@@ -104,6 +105,17 @@ pub fn Spline.polyline(points: [(Fraction, Fraction)]) -> Spline fails Problem {
 // Two points with the same x split the table, and each side is drawn by itself.
 pub fn Spline.shape_keeping(points: [(Fraction, Fraction)]) -> Spline fails Problem {
   from_curve(shape.curve(Table.new(points)))
+}
+
+// Draws the cubic curve through a table whose slope and second derivative are continuous, except at
+// a split. The table is read as `polyline` reads it, so its start is the lowest x. An end with no
+// slope given has a second derivative of zero, and so has each side of a split.
+pub fn Spline.smoothest(
+  points: [(Fraction, Fraction)],
+  start_slope: Fraction? = none,
+  end_slope: Fraction? = none,
+) -> Spline fails Problem {
+  from_curve(smooth.curve(Table.new(points), Ends { start: start_slope, end: end_slope }))
 }
 
 // Makes a curve from a polynomial for each stretch between two breaks, which have to rise. Each is

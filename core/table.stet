@@ -41,3 +41,16 @@ pub fn Table.is_inner(self, index: Int) -> Bool {
     and @points[index - 1].x.is_below(@points[index].x)
     and @points[index].x.is_below(@points[index + 1].x)
 }
+
+// Returns the points of each stretch that has no split.
+pub fn Table.sides(self) -> List<List<Point>> {
+  var sides = List<List<Point>>(), first = 0
+  for i in 1..@points.size {
+    if i == @points.size - 1 or @points[i].x == @points[i + 1].x {
+      sides.push(@points[first..=i])
+      first = i + 1
+    }
+  }
+
+  sides
+}

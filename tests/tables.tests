@@ -42,17 +42,19 @@ pub fn derivative(spline: Spline, order: Int, side: [(Fraction, Fraction)], i: I
 
 pub fn level(xs: [Fraction]) -> List<(Fraction, Fraction)> { xs.map(x => (x, Fraction.whole(0))) }
 
-type Kind = polyline | shape_keeping
+type Kind = polyline | shape_keeping | smoothest
+
+fn Kind.draw(self, points: [(Fraction, Fraction)]) -> Spline {
+  match self {
+    :polyline => Spline.polyline(points)
+    :shape_keeping => Spline.shape_keeping(points)
+    :smoothest => Spline.smoothest(points)
+  }
+}
 
 // Returns what's wrong with a table, or "" if nothing is.
 fn Kind.refusal(self, points: [(Fraction, Fraction)]) -> Text {
-  _ = match self {
-    :polyline => Spline.polyline(points)
-    :shape_keeping => Spline.shape_keeping(points)
-  } catch problem {
-    return "{problem}"
-  }
-
+  _ = @draw(points) catch problem { return "{problem}" }
   ""
 }
 
