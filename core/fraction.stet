@@ -154,9 +154,24 @@ pub fn Fraction.to_fixed(self, places: Size, rounding: Round = :half_even) -> Te
 }
 
 // Returns the fraction times `scale`, rounded to a whole number.
-internal fn Fraction.in_units(self, scale: Integer, rounding: Round) -> Integer {
+fn Fraction.in_units(self, scale: Integer, rounding: Round) -> Integer {
   @numerator.mul(scale).div_rounded(@denominator, rounding)
     else panic("a denominator is never zero")
+}
+
+// Returns the lowest power of ten whose reciprocal is at most a thousandth of the tolerance.
+internal fn grid_for(tolerance: Fraction) -> Integer {
+  var grid = Integer.from_int(1)
+  while grid.mul(tolerance.numerator).compare(tolerance.denominator.mul_int(1000)) < 0 {
+    grid = grid.mul_int(10)
+  }
+
+  grid
+}
+
+// Returns the nearest multiple of 1 / grid.
+internal fn Fraction.nearest_on(self, grid: Integer) -> Fraction {
+  Fraction.from_integers(@in_units(grid, :half_even), grid)
 }
 
 // Reads a whole number, a decimal or a quotient, such as "3", "-0.25" or "1/3".

@@ -3,7 +3,7 @@
 import big { Integer }
 import ./bounds
 import ./bspline { BSpline }
-import ./fraction { Fraction }
+import ./fraction { Fraction, grid_for }
 import ./hull { Bounds }
 import ./piecewise { Piecewise }
 import ./ratio { Ratio }
@@ -52,16 +52,6 @@ pub fn thin(original: Piecewise, tolerance: Fraction) -> Approximation {
   }
 
   Approximation { curve, error }
-}
-
-// Returns the lowest power of ten whose reciprocal is at most a thousandth of the tolerance.
-fn grid_for(tolerance: Fraction) -> Integer {
-  var grid = Integer.from_int(1)
-  while grid.mul(tolerance.numerator).compare(tolerance.denominator.mul_int(1000)) < 0 {
-    grid = grid.mul_int(10)
-  }
-
-  grid
 }
 
 fn search(goal: Goal) -> Piecewise {
@@ -171,6 +161,6 @@ fn refitted(form: BSpline, knot: Int, first: Int, last: Int) -> List<Fraction> {
 
 // Rounds to the grid, unless the exact value is no longer.
 fn rounded(value: Fraction, grid: Integer) -> Fraction {
-  nearest = Fraction.from_integers(value.in_units(grid, :half_even), grid)
+  nearest = value.nearest_on(grid)
   if nearest.bit_length() < value.bit_length() { nearest } else { value }
 }
