@@ -43,6 +43,9 @@ pub Spline is Equal
 // A curve with fewer knots, which is nowhere further than `error` from the one that it came from.
 pub data Thinned { spline: Spline, error: Fraction }
 
+// A curve through a table, and the largest amount by which it misses a point's y.
+pub data Fitted { spline: Spline, miss: Fraction }
+
 // The exact value that claims speak of, and that `at` returns.
 pub spec fn Spline.value(self, x: Ratio) -> Ratio { @curve.value(x) }
 
@@ -110,12 +113,18 @@ pub fn Spline.shape_keeping(points: [(Fraction, Fraction)]) -> Spline fails Prob
 // Draws the cubic curve through a table whose slope and second derivative are continuous, except at
 // a split. The table is read as `polyline` reads it, so its start is the lowest x. An end with no
 // slope given has a second derivative of zero, and so has each side of a split.
+//
+// A tolerance of zero asks for the exact curve, which overflows on a few dozen uneven points. A
+// positive one lets it miss each inner point by that much, and everything else stays exact.
 pub fn Spline.smoothest(
   points: [(Fraction, Fraction)],
+  tolerance: Fraction,
   start_slope: Fraction? = none,
   end_slope: Fraction? = none,
-) -> Spline fails Problem {
-  from_curve(smooth.curve(Table.new(points), Ends { start: start_slope, end: end_slope }))
+) -> Fitted fails Problem {
+  if tolerance.is_negative() { fail :negative_tolerance }
+  fit = smooth.fit(Table.new(points), Ends { start: start_slope, end: end_slope }, tolerance)
+  Fitted { spline: from_curve(fit.curve), miss: fit.miss }
 }
 
 // Makes a curve from a polynomial for each stretch between two breaks, which have to rise. Each is

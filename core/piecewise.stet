@@ -224,6 +224,13 @@ pub fn Piecewise.at(self, x: Fraction) -> Fraction {
   @pieces[index].polynomial.at(x)
 }
 
+// Returns the value that the curve comes to from the left.
+pub fn Piecewise.arriving_at(self, x: Fraction) -> Fraction {
+  after = @index_at(x)
+  index = if after > 0 and x.is_at_most(@pieces[after].start) { after - 1 } else { after }
+  @pieces[index].polynomial.at(x)
+}
+
 // Returns the part from `from` to `to`, which have to be in the domain and in order. A piece that
 // starts at `to` is left out.
 pub fn Piecewise.restricted(self, from: Fraction, to: Fraction) -> Piecewise {

@@ -42,11 +42,16 @@ pub fn Table.is_inner(self, index: Int) -> Bool {
     and @points[index].x.is_below(@points[index + 1].x)
 }
 
+// Says whether the point at this index is the earlier one of a split, or the last of all.
+pub fn Table.ends_side(self, index: Int) -> Bool {
+  index == @points.size - 1 or @points[index + 1].x.is_at_most(@points[index].x)
+}
+
 // Returns the points of each stretch that has no split.
 pub fn Table.sides(self) -> List<List<Point>> {
   var sides = List<List<Point>>(), first = 0
   for i in 1..@points.size {
-    if i == @points.size - 1 or @points[i].x == @points[i + 1].x {
+    if @ends_side(i) {
       sides.push(@points[first..=i])
       first = i + 1
     }

@@ -42,13 +42,14 @@ pub fn derivative(spline: Spline, order: Int, side: [(Fraction, Fraction)], i: I
 
 pub fn level(xs: [Fraction]) -> List<(Fraction, Fraction)> { xs.map(x => (x, Fraction.whole(0))) }
 
-type Kind = polyline | shape_keeping | smoothest
+type Kind = polyline | shape_keeping | smoothest | rounded
 
 fn Kind.draw(self, points: [(Fraction, Fraction)]) -> Spline {
   match self {
     :polyline => Spline.polyline(points)
     :shape_keeping => Spline.shape_keeping(points)
-    :smoothest => Spline.smoothest(points)
+    :smoothest => Spline.smoothest(points, "0").spline
+    :rounded => Spline.smoothest(points, "0.001").spline
   }
 }
 
