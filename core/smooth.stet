@@ -55,9 +55,10 @@ fn coefficients_for(table: Table, ends: Ends, tolerance: Fraction) -> List<Fract
   sides = table.sides()
   var coefficients = List<Fraction>()
   for i, side in sides {
-    start = if i == 0 { ends.start } else { none }
-    end = if i == sides.size - 1 { ends.end } else { none }
-    coefficients.append(draw_side(side, Ends { start, end }, tolerance))
+    var own = Ends { start: none, end: none }
+    if i == 0 { own.start = copy ends.start }
+    if i == sides.size - 1 { own.end = copy ends.end }
+    coefficients.append(draw_side(side, own, tolerance))
   }
 
   coefficients
