@@ -122,8 +122,35 @@ pub fn Spline.smoothest(
   start_slope: Fraction? = none,
   end_slope: Fraction? = none,
 ) -> Fitted fails Problem {
+  spec rows = table.as_read(points)
+
+  claim if tolerance.value().top < 0 {
+    fails :negative_tolerance
+  } else if table.is_accepted(rows) {
+    succeeds or (fails :overflow(_) and assemble failed _)
+  } else {
+    fails and Table.new failed _
+  }
+
+  claim before assemble(_, curve) { smooth.is_fit(curve, rows, tolerance.value()) }
+  claim if succeeds {
+    smooth.is_fit(result.spline.curve, rows, result.miss.value())
+      and smooth.misses_by(result.spline.curve, rows, result.miss.value())
+      and result.miss.value().at_most(tolerance.value())
+  }
+
   if tolerance.is_negative() { fail :negative_tolerance }
   fit = smooth.fit(Table.new(points), Ends { start: start_slope, end: end_slope }, tolerance)
+  prove every merged: Piecewise {
+    if merged.is_merged_from(fit.curve) {
+      smooth.is_fit(merged, rows, fit.miss.value())
+        and smooth.is_fit(merged, rows, tolerance.value())
+        and smooth.misses_by(merged, rows, fit.miss.value())
+    }
+  } by {
+    smooth.fit_carries_over(fit.curve, merged, rows, fit.miss.value(), tolerance.value())
+  }
+
   Fitted { spline: from_curve(fit.curve), miss: fit.miss }
 }
 
@@ -169,7 +196,10 @@ fn from_curve(curve: Piecewise) -> Spline fails Problem {
     result.curve.has_domain_of(curve) and every x: Ratio { result.value(x) == curve.value(x) }
   }
 
+  claim if succeeds { result.curve.is_merged_from(curve) }
+
   merged = curve.merged()
+  prove merged.is_merged_from(curve)
   assemble(BSpline.simplest(merged, merged.degree()), merged)
 }
 

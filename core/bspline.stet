@@ -160,7 +160,7 @@ fn fewest_knots(curve: Piecewise, degree: Size) -> List<Fraction> {
 }
 
 // Adds a knot at the end, this many times.
-fn repeat(edit knots: List<Fraction>, count: Int, knot: Fraction) {
+pub fn repeat(edit knots: List<Fraction>, count: Int, knot: Fraction) {
   proved require in_order(knots), every other in knots { other.value().at_most(knot.value()) }
   claim knots.size == old knots.size + max(count, 0) and knots[..old knots.size] == old knots
   claim every i in old knots.size..knots.size { knots[i] == knot }
@@ -417,6 +417,27 @@ proof fn run_repeats(knots: [Fraction], first: Int, last: Int, x: Ratio) {
   }
 
   prove repeats(knots[first..last + 1], x) == last + 1 - first
+}
+
+pub proof fn repeats_after_adding(knots: [Fraction], more: [Fraction], knot: Fraction, x: Ratio) {
+  require knots.size <= more.size, more[..knots.size] == knots
+  require every i in knots.size..more.size { more[i] == knot }
+  decreases more.size
+  claim repeats(more, x)
+    == repeats(knots, x) + if knot.value().same(x) { more.size - knots.size } else { 0 }
+
+  if knots.size < more.size { repeats_after_adding(knots, more[..more.size - 1], knot, x) }
+}
+
+pub proof fn nothing_repeats_beyond(knots: [Fraction], highest: Ratio, x: Ratio) {
+  require every knot in knots { knot.value().at_most(highest) }, not x.at_most(highest)
+  decreases knots.size
+  claim repeats(knots, x) == 0
+
+  if knots.size > 0 {
+    nothing_repeats_beyond(knots[..knots.size - 1], highest, x)
+    ratio.same_is_both_ways(knots[knots.size - 1].value(), x)
+  }
 }
 
 proof fn joints_are_allowed_for(knots: [Fraction], degree: Int, curve: Piecewise) {

@@ -78,6 +78,13 @@ pub spec fn Piecewise.is_part_of(self, whole: Piecewise, from: Fraction, to: Fra
   }
 }
 
+pub spec fn Piecewise.is_merged_from(self, other: Piecewise) -> Bool {
+  @has_domain_of(other)
+    and every x: Ratio { @polynomial(:before, x) == other.polynomial(:before, x) }
+    and every x: Ratio { @polynomial(:after, x) == other.polynomial(:after, x) }
+    and every piece in @pieces { other.pieces.has(piece) }
+}
+
 pub spec fn Piecewise.is_near(self, other: Piecewise, tolerance: Fraction) -> Bool {
   @has_domain_of(other) and every x: Ratio {
     if x.is_between(@pieces[0].start.value(), @end.value()) {
@@ -226,8 +233,11 @@ pub fn Piecewise.at(self, x: Fraction) -> Fraction {
 
 // Returns the value that the curve comes to from the left.
 pub fn Piecewise.arriving_at(self, x: Fraction) -> Fraction {
+  claim result.value().same(@polynomial(:before, x.value()).value(x.value()))
+
   after = @index_at(x)
   index = if after > 0 and x.is_at_most(@pieces[after].start) { after - 1 } else { after }
+  proof piece_holds(@pieces, index, :before, x.value())
   @pieces[index].polynomial.at(x)
 }
 
@@ -610,6 +620,22 @@ pub proof fn is_as_smooth_as_pieces(curve: Piecewise, x: Ratio, order: Int) {
       order,
     )
   }
+}
+
+// No two pieces meet at the start or the end.
+pub proof fn ends_are_smooth(curve: Piecewise, x: Ratio, order: Int) {
+  require curve.pieces[0].start.value().same(x) or curve.end.value().same(x)
+  claim curve.is_smooth_at(x, order)
+
+  ratio.same_is_both_ways(curve.pieces[0].start.value(), x)
+  ratio.same_is_both_ways(curve.end.value(), x)
+  prove every k in 1..curve.pieces.size { not curve.pieces[k].start.value().same(x) } by {
+    starts_rise(curve.pieces, 1, k)
+    starts_rise(curve.pieces, k, curve.pieces.size - 1)
+    ratio.same_is_both_ways(curve.pieces[k].start.value(), x)
+  }
+
+  is_as_smooth_as_pieces(curve, x, order)
 }
 
 // Agreement doesn't depend on how the point is written, and nor do the pieces on its two sides.

@@ -20,6 +20,10 @@ pub spec fn Ratio.is_within(self, distance: Ratio, other: Ratio) -> Bool {
 
 pub spec fn Ratio.negated(self) -> Ratio { Ratio { top: -@top, bottom: @bottom } }
 
+pub spec fn Ratio.abs(self) -> Ratio {
+  if @top < 0 { @negated() } else { self }
+}
+
 pub spec fn Ratio.plus(self, other: Ratio) -> Ratio {
   Ratio { top: @top * other.bottom + other.top * @bottom, bottom: @bottom * other.bottom }
 }
@@ -133,6 +137,11 @@ pub proof fn zero_difference(difference: Ratio, a: Ratio, b: Ratio) {
 pub proof fn zero_is_only_itself(a: Ratio, b: Ratio) {
   require a.same(b)
   claim (a.top == 0) == (b.top == 0)
+}
+
+pub proof fn sizes_are_same(a: Ratio, b: Ratio) {
+  require a.same(b)
+  claim a.abs().same(b.abs())
 }
 
 pub proof fn products_are_same(a: Ratio, like_a: Ratio, b: Ratio, like_b: Ratio) {

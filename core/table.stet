@@ -1,33 +1,117 @@
 // Tables of points that a curve can be drawn through.
 
-import ./bspline { BSpline }
+import ./bspline { BSpline, is_short_enough }
 import ./fraction { Fraction }
+import ./piecewise { Piecewise }
 import ./problem { Problem }
+import ./ratio { Ratio }
 
 pub data Point { x: Fraction, y: Fraction }
 
+pub type Table { pub readonly points: List<Point> }
+  claim is_table(@points)
+
 // The points are in rising order of x. Two with the same x split the table, and each side of a
 // split has two points or more.
-pub type Table { pub readonly points: List<Point> }
+pub spec fn is_table(points: [Point]) -> Bool {
+  points.size >= 2
+    and in_order(points)
+    and every i in 0..points.size { rises_to(points, i) or rises_to(points, i + 1) }
+}
 
-// Reads a table, in reverse if it falls. It's refused unless its polyline is a valid curve.
+pub spec fn in_order(points: [Point]) -> Bool {
+  every j in 0..points.size {
+    every i in 0..j { points[i].x.value().at_most(points[j].x.value()) }
+  }
+}
+
+// Says whether there's a stretch between the point at this index and the one before it.
+pub spec fn rises_to(points: [Point], index: Int) -> Bool {
+  0 < index < points.size and not points[index].x.value().at_most(points[index - 1].x.value())
+}
+
+pub spec fn is_inside(points: [Point], index: Int) -> Bool {
+  rises_to(points, index) and rises_to(points, index + 1)
+}
+
+// The points in the order that they're read.
+pub spec fn as_read(rows: [(Fraction, Fraction)]) -> [Point] {
+  points = rows.map(((x, y)) => Point { x, y })
+  is_falling = rows.size > 0 and not rows[0].0.value().at_most(rows[rows.size - 1].0.value())
+  if is_falling { points.reversed() } else { points }
+}
+
+pub spec fn is_accepted(points: [Point]) -> Bool {
+  is_table(points) and every point in points { is_short_enough(point.y) }
+}
+
+pub spec fn is_split(points: [Point], x: Ratio) -> Bool {
+  any i in 1..points.size { not rises_to(points, i) and points[i].x.value().same(x) }
+}
+
+// Says whether a curve runs from the table's first x to its last.
+pub spec fn spans(curve: Piecewise, points: [Point]) -> Bool {
+  points.size > 0
+    and curve.pieces[0].start.value().same(points[0].x.value())
+    and curve.end.value().same(points[points.size - 1].x.value())
+}
+
+// A curve's value at a point's x. For the earlier point of a split, that's the value from the left.
+pub spec fn reached(curve: Piecewise, points: [Point], index: Int) -> Ratio {
+  require 0 <= index < points.size
+
+  x = points[index].x.value()
+  is_before_split = index + 1 < points.size and not rises_to(points, index + 1)
+  curve.polynomial(if is_before_split { :before } else { :after }, x).value(x)
+}
+
+pub spec fn is_smooth_but_for_splits(curve: Piecewise, points: [Point], order: Int) -> Bool {
+  every x: Ratio { is_split(points, x) or curve.is_smooth_at(x, order) }
+}
+
+// Reads a table, in reverse if it falls. It's refused just as the B-spline form of its polyline
+// would be.
 pub fn Table.new(rows: [(Fraction, Fraction)]) -> Table fails Problem {
+  claim succeeds == is_accepted(as_read(rows))
+  claim if succeeds { result.points == as_read(rows) }
+
   [(first, _), .., (last, _)] = rows else fail :empty_domain
   var points = rows.map(((x, y)) => Point { x, y })
   if last.is_below(first) { points.reverse() }
 
-  straight_lines(points).check()
-  for index, point in points { bspline.check_length(index, point.y) }
+  check(points)
   Table { points }
 }
 
-pub fn Table.polyline(self) -> BSpline { straight_lines(@points) }
+fn check(points: [Point]) fails Problem {
+  require points.size >= 2
+  claim succeeds == is_accepted(points)
 
-fn straight_lines(points: [Point]) -> BSpline {
-  var knots = [points[0].x].list()
-  for point in points { knots.push(point.x) }
-  knots.push(points[points.size - 1].x)
-  BSpline { degree: 1, knots, coefficients: points.map(point => point.y) }
+  for i in 1..points.size {
+    if points[i].x.is_below(points[i - 1].x) { fail :out_of_order(points[i].x) }
+  }
+
+  if points[points.size - 1].x.is_at_most(points[0].x) { fail :empty_domain }
+  for i, point in points {
+    if not has_stretch(points, i) and not has_stretch(points, i + 1) {
+      fail :repeated_too_often(point.x)
+    }
+  }
+
+  for i, point in points { bspline.check_length(i, point.y) }
+}
+
+fn has_stretch(points: [Point], index: Int) -> Bool {
+  claim result == rises_to(points, index)
+
+  0 < index < points.size and points[index - 1].x.is_below(points[index].x)
+}
+
+pub fn Table.polyline(self) -> BSpline {
+  var knots = [@points[0].x].list()
+  for point in @points { knots.push(point.x) }
+  knots.push(@points[@points.size - 1].x)
+  BSpline { degree: 1, knots, coefficients: @points.map(point => point.y) }
 }
 
 pub fn width(from: Point, to: Point) -> Fraction { to.x.sub(from.x) }
@@ -36,22 +120,20 @@ pub fn width(from: Point, to: Point) -> Fraction { to.x.sub(from.x) }
 pub fn secant(from: Point, to: Point) -> Fraction { to.y.sub(from.y).div(width(from, to)) }
 
 // Says whether the point at this index has a neighbor on each side, with no split between them.
-pub fn Table.is_inner(self, index: Int) -> Bool {
-  0 < index < @points.size - 1
-    and @points[index - 1].x.is_below(@points[index].x)
-    and @points[index].x.is_below(@points[index + 1].x)
+pub fn Table.is_inner(self, index: Size) -> Bool {
+  has_stretch(@points, index) and has_stretch(@points, index + 1)
 }
 
-// Says whether the point at this index is the earlier one of a split, or the last of all.
-pub fn Table.ends_side(self, index: Int) -> Bool {
-  index == @points.size - 1 or @points[index + 1].x.is_at_most(@points[index].x)
+// Says whether the point at this index is the earlier one of a split.
+pub fn Table.splits_after(self, index: Size) -> Bool {
+  index + 1 < @points.size and not has_stretch(@points, index + 1)
 }
 
 // Returns the points of each stretch that has no split.
 pub fn Table.sides(self) -> List<List<Point>> {
   var sides = List<List<Point>>(), first = 0
   for i in 1..@points.size {
-    if @ends_side(i) {
+    if @splits_after(i) or i == @points.size - 1 {
       sides.push(@points[first..=i])
       first = i + 1
     }

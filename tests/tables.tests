@@ -83,3 +83,17 @@ test "every kind refuses just the tables that a polyline does" (xs: [Few; 5], si
   points = level(xs[..=size].map(x => Fraction.whole(x)))
   for kind in Kind.all { expect kind.refusal(points) == Kind.polyline.refusal(points) }
 }
+
+test "a table is refused for the same reason as its polyline's knots" (xs: [Few; 6], size: Few) {
+  var knots = xs[..size + 2].map(x => Fraction.whole(x))
+  refusal = Kind.polyline.refusal(level(knots))
+  if xs[size + 1] < xs[0] { knots.reverse() }
+
+  ys = knots.map(_ => Fraction.whole(0))
+  _ = Spline.new(1, knots[..1] + knots + knots[size + 1..], ys) catch problem {
+    expect refusal == "{problem}"
+    return
+  }
+
+  expect refusal == ""
+}
