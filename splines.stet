@@ -107,7 +107,25 @@ pub fn Spline.polyline(points: [(Fraction, Fraction)]) -> Spline fails Problem {
 // neighboring points, it goes from one value to the other without overshooting or turning back.
 // Two points with the same x split the table, and each side is drawn by itself.
 pub fn Spline.shape_keeping(points: [(Fraction, Fraction)]) -> Spline fails Problem {
-  from_curve(shape.curve(Table.new(points)))
+  spec rows = table.as_read(points)
+
+  claim if table.is_accepted(rows) {
+    succeeds or (fails :overflow(_) and assemble failed _)
+  } else {
+    fails and Table.new failed _
+  }
+
+  claim before assemble(_, curve) { shape.keeps_shape(curve, rows) }
+  claim if succeeds { shape.keeps_shape(result.curve, rows) }
+
+  drawn = shape.curve(Table.new(points))
+  prove every merged: Piecewise {
+    if merged.is_merged_from(drawn) { shape.keeps_shape(merged, rows) }
+  } by {
+    shape.shape_carries_over(drawn, merged, rows)
+  }
+
+  from_curve(drawn)
 }
 
 // Draws the cubic curve through a table whose slope and second derivative are continuous, except at

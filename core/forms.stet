@@ -245,3 +245,20 @@ pub proof fn linear_form(terms: [Integer], at: Pair) {
   require terms.size == 2
   claim form_at(terms, at) == terms[0].value() * at.d + terms[1].value() * at.n
 }
+
+pub proof fn cubic_form(terms: [Integer], at: Pair) {
+  require terms.size == 4
+  claim form_at(terms, at)
+    == terms[0].value() * at.d * at.d * at.d
+      + terms[1].value() * at.n * at.d * at.d
+      + terms[2].value() * at.n * at.n * at.d
+      + terms[3].value() * at.n * at.n * at.n
+
+  prove form_at(terms, at)
+      == terms[0].value() * at.d * at.d * at.d
+        + terms[1].value() * at.n * at.d * at.d
+        + terms[2].value() * at.n * at.n * at.d
+        + terms[3].value() * at.n * at.n * at.n by {
+    unfold form_at(terms, at) 5
+  }
+}

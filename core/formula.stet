@@ -295,6 +295,13 @@ proof fn same_point_same_sum(terms: [Int], x: Ratio, y: Ratio) {
   }
 }
 
+pub proof fn same_point_same_value(formula: Formula, x: Ratio, y: Ratio) {
+  require x.same(y)
+  claim formula.value(x).same(formula.value(y))
+
+  same_point_same_sum(formula.terms, x, y)
+}
+
 // Agreement doesn't depend on how the point is written.
 pub proof fn same_point_agrees(a: Formula, b: Formula, x: Ratio, y: Ratio, order: Int) {
   require x.same(y), a.agrees(b, x, order)

@@ -56,6 +56,13 @@ internal fn exact_quotient(multiple: Integer, factor: Integer) -> Integer {
   division.quotient
 }
 
+// Returns the fraction's numerator over a multiple of its denominator.
+internal fn Fraction.numerator_over(self, common: Integer) -> Integer {
+  claim result.value() * @denominator.value() == @numerator.value() * common.value()
+
+  @numerator.mul(exact_quotient(common, @denominator))
+}
+
 pub fn Fraction.negated(self) -> Fraction {
   claim result.value() == @value().negated()
 

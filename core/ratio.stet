@@ -149,6 +149,31 @@ pub proof fn products_are_same(a: Ratio, like_a: Ratio, b: Ratio, like_b: Ratio)
   claim a.times(b).same(like_a.times(like_b))
 }
 
+pub proof fn factor_cancels(a: Ratio, b: Ratio, factor: Ratio) {
+  require factor.top != 0, a.times(factor).same(b.times(factor))
+  claim a.same(b)
+
+  gap = a.minus(b).top
+  prove gap * (factor.top * factor.bottom) == 0
+  prove factor.top * factor.bottom != 0
+  prove gap == 0
+}
+
+pub proof fn factor_keeps_order(a: Ratio, b: Ratio, factor: Ratio) {
+  require factor.top > 0
+  claim a.times(factor).at_most(b.times(factor)) == a.at_most(b)
+
+  gap = b.minus(a).top
+  prove b.times(factor).minus(a.times(factor)).top == gap * (factor.top * factor.bottom)
+  prove factor.top * factor.bottom > 0
+  prove (gap * (factor.top * factor.bottom) >= 0) == (gap >= 0)
+}
+
+pub proof fn signs_are_same(a: Ratio, b: Ratio) {
+  require a.same(b)
+  claim (a.top > 0) == (b.top > 0) and (a.top < 0) == (b.top < 0)
+}
+
 pub proof fn blends_are_same(a: Ratio, like_a: Ratio, b: Ratio, like_b: Ratio, share: Ratio) {
   require a.same(like_a), b.same(like_b)
   claim a.toward(b, share).same(like_a.toward(like_b, share))

@@ -1,6 +1,7 @@
 // Tables of points that a curve can be drawn through.
 
 import ./bspline { BSpline, is_short_enough }
+import ./cubic { is_secant }
 import ./fraction { Fraction }
 import ./piecewise { Piecewise }
 import ./problem { Problem }
@@ -32,6 +33,19 @@ pub spec fn rises_to(points: [Point], index: Int) -> Bool {
 
 pub spec fn is_inside(points: [Point], index: Int) -> Bool {
   rises_to(points, index) and rises_to(points, index + 1)
+}
+
+// The slope of the straight line between two points, or 0 if they aren't in order.
+pub spec fn line(from: Point, to: Point) -> Ratio {
+  opaque
+
+  claim to.x.value().at_most(from.x.value())
+    or is_secant(result, from.x.value(), from.y.value(), to.x.value(), to.y.value())
+
+  run = to.x.value().minus(from.x.value())
+  rise = to.y.value().minus(from.y.value())
+  if run.top <= 0 { return Ratio { top: 0, bottom: 1 } }
+  Ratio { top: rise.top * run.bottom, bottom: rise.bottom * run.top }
 }
 
 // The points in the order that they're read.
@@ -117,7 +131,34 @@ pub fn Table.polyline(self) -> BSpline {
 pub fn width(from: Point, to: Point) -> Fraction { to.x.sub(from.x) }
 
 // Returns the slope of the straight line between two points.
-pub fn secant(from: Point, to: Point) -> Fraction { to.y.sub(from.y).div(width(from, to)) }
+pub fn secant(from: Point, to: Point) -> Fraction {
+  require from.x.is_below(to.x)
+  claim result.value().same(line(from, to))
+
+  rise = to.y.sub(from.y)
+  run = width(from, to)
+  slope = rise.div(run)
+
+  proof {
+    exact_run = to.x.value().minus(from.x.value())
+    exact_rise = to.y.value().minus(from.y.value())
+    ratio.products_are_same(slope.value(), slope.value(), run.value(), exact_run)
+    ratio.same_carries_over(
+      slope.value().times(run.value()),
+      slope.value().times(exact_run),
+      rise.value(),
+      exact_rise,
+    )
+    ratio.same_is_transitive(
+      slope.value().times(exact_run),
+      exact_rise,
+      line(from, to).times(exact_run),
+    )
+    ratio.factor_cancels(slope.value(), line(from, to), exact_run)
+  }
+
+  slope
+}
 
 // Says whether the point at this index has a neighbor on each side, with no split between them.
 pub fn Table.is_inner(self, index: Size) -> Bool {

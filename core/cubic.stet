@@ -1,0 +1,478 @@
+// Cubics that are given by their values and slopes at two points, and when one never turns back.
+
+import ./forms { Pair }
+import ./formula { Formula }
+import ./ratio { Ratio }
+
+// A cubic's value at n/d, times d³ and its denominator.
+pub spec fn height(cubic: Formula, n: Int, d: Int) -> Int {
+  cubic.term(0) * d * d * d
+    + cubic.term(1) * n * d * d
+    + cubic.term(2) * n * n * d
+    + cubic.term(3) * n * n * n
+}
+
+// A cubic's slope at n/d, times d² and its denominator.
+pub spec fn steepness(cubic: Formula, n: Int, d: Int) -> Int {
+  cubic.term(1) * d * d + 2 * cubic.term(2) * n * d + 3 * cubic.term(3) * n * n
+}
+
+pub proof fn written_out(cubic: Formula, x: Ratio) {
+  require cubic.terms.size == 4
+  claim cubic.value(x) == Ratio {
+    top: height(cubic, x.top, x.bottom),
+    bottom: cubic.denominator * x.bottom * x.bottom * x.bottom,
+  }
+
+  claim cubic.slope(x) == Ratio {
+    top: steepness(cubic, x.top, x.bottom),
+    bottom: cubic.denominator * x.bottom * x.bottom,
+  }
+
+  prove formula.sum_at(cubic.terms, x) == height(cubic, x.top, x.bottom) by {
+    unfold formula.sum_at(cubic.terms, x) 5
+  }
+
+  prove formula.sum_at(cubic.derivative().terms, x) == steepness(cubic, x.top, x.bottom) by {
+    unfold formula.sum_at(cubic.derivative().terms, x) 4
+  }
+}
+
+// Says whether a slope is between zero and three times a line's.
+pub spec fn is_gentle(slope: Ratio, line: Ratio) -> Bool {
+  opaque
+  own = slope.top * line.bottom
+  most = 3 * line.top * slope.bottom
+  0 <= own <= most or most <= own <= 0
+}
+
+// Says whether the line through (x0, y0) and (x1, y1) has this slope.
+pub spec fn is_secant(line: Ratio, x0: Ratio, y0: Ratio, x1: Ratio, y1: Ratio) -> Bool {
+  line.times(x1.minus(x0)).same(y1.minus(y0))
+}
+
+// Says whether four numbers never fall, or never rise.
+pub spec fn go_one_way(a: Ratio, b: Ratio, c: Ratio, d: Ratio) -> Bool {
+  opaque
+  (a.at_most(b) and b.at_most(c) and c.at_most(d))
+    or (d.at_most(c) and c.at_most(b) and b.at_most(a))
+}
+
+// The slope is a quadratic with the Bernstein coefficients first, middle and last.
+proof fn quadratic_keeps_sign(first: Int, middle: Int, last: Int, n: Int, d: Int) {
+  require first >= 0, last >= 0, first + middle >= 0, last + middle >= 0, n >= 0, d >= 0
+  claim first * d * d + 2 * middle * n * d + last * n * n >= 0
+
+  least = min(first, last)
+  mul_nonnegative(first - least, d * d)
+  mul_nonnegative(last - least, n * n)
+  mul_nonnegative(middle + least, n * d)
+  mul_nonnegative(least, (d - n) * (d - n))
+}
+
+proof fn whole_slope_keeps_sign(k1: Int, k2: Int, k3: Int, a: Int, b: Int, x: Int) {
+  spec first = k1 + 2 * k2 * a + 3 * k3 * a * a
+  spec last = k1 + 2 * k2 * b + 3 * k3 * b * b
+  spec middle = k1 + k2 * (a + b) + 3 * k3 * a * b
+
+  require a < b, a <= x <= b, first >= 0, last >= 0, first + middle >= 0, last + middle >= 0
+
+  claim k1 + 2 * k2 * x + 3 * k3 * x * x >= 0
+
+  quadratic_keeps_sign(first, middle, last, x - a, b - x)
+  prove (b - a) * (b - a) * (k1 + 2 * k2 * x + 3 * k3 * x * x)
+    == first * (b - x) * (b - x) + 2 * middle * (x - a) * (b - x) + last * (x - a) * (x - a)
+}
+
+// By Simpson's rule, a cubic's rise is a weighted sum of three of its slopes.
+proof fn whole_cubic_rises(k1: Int, k2: Int, k3: Int, a: Int, b: Int, u: Int, v: Int) {
+  spec line = k1 + k2 * (a + b) + k3 * (a * a + a * b + b * b)
+
+  require a < b, a <= u <= v <= b
+  require 0 <= k1 + 2 * k2 * a + 3 * k3 * a * a <= 3 * line
+  require 0 <= k1 + 2 * k2 * b + 3 * k3 * b * b <= 3 * line
+
+  claim k1 * u + k2 * u * u + k3 * u * u * u <= k1 * v + k2 * v * v + k3 * v * v * v
+
+  whole_slope_keeps_sign(k1, k2, k3, a, b, u)
+  whole_slope_keeps_sign(k1, k2, k3, a, b, v)
+  whole_slope_keeps_sign(4 * k1, 2 * k2, k3, 2 * a, 2 * b, u + v)
+  mul_nonnegative(v - u, k1 + k2 * (u + v) + k3 * (u * u + u * v + v * v))
+}
+
+pub spec fn touches(cubic: Formula, x: Ratio, y: Ratio, slope: Ratio) -> Bool {
+  cubic.value(x).same(y) and cubic.slope(x).same(slope)
+}
+
+pub proof fn gentleness_carries_over(
+  slope: Ratio,
+  like_slope: Ratio,
+  line: Ratio,
+  like_line: Ratio,
+) {
+  require slope.same(like_slope), line.same(like_line), is_gentle(slope, line)
+  claim is_gentle(like_slope, like_line)
+
+  gentleness_is_order(slope, line)
+  gentleness_is_order(like_slope, like_line)
+  ratio.same_is_both_ways(slope, like_slope)
+  ratio.same_is_both_ways(
+    Ratio { top: 3 * line.top, bottom: line.bottom },
+    Ratio { top: 3 * like_line.top, bottom: like_line.bottom },
+  )
+}
+
+proof fn gentleness_is_order(slope: Ratio, line: Ratio) {
+  spec zero = Ratio { top: 0, bottom: 1 }
+  spec most = Ratio { top: 3 * line.top, bottom: line.bottom }
+
+  claim is_gentle(slope, line) == (slope.is_between(zero, most) or slope.is_between(most, zero))
+}
+
+pub proof fn secant_carries_over(
+  line: Ratio,
+  x0: Ratio,
+  y0: Ratio,
+  x1: Ratio,
+  y1: Ratio,
+  like_line: Ratio,
+  like_x0: Ratio,
+  like_y0: Ratio,
+  like_x1: Ratio,
+  like_y1: Ratio,
+) {
+  require x0.same(like_x0), x1.same(like_x1), y0.same(like_y0), y1.same(like_y1), not x1.at_most(x0)
+  require is_secant(line, x0, y0, x1, y1), is_secant(like_line, like_x0, like_y0, like_x1, like_y1)
+  claim line.same(like_line)
+
+  ratio.sums_are_same(x1, like_x1, x0, like_x0)
+  ratio.sums_are_same(y1, like_y1, y0, like_y0)
+  ratio.products_are_same(like_line, like_line, x1.minus(x0), like_x1.minus(like_x0))
+  ratio.same_carries_over(
+    like_line.times(x1.minus(x0)),
+    like_line.times(like_x1.minus(like_x0)),
+    y1.minus(y0),
+    like_y1.minus(like_y0),
+  )
+  ratio.same_is_transitive(line.times(x1.minus(x0)), y1.minus(y0), like_line.times(x1.minus(x0)))
+  ratio.factor_cancels(line, like_line, x1.minus(x0))
+}
+
+// The slope of the line between a cubic's values at a/d and b/d.
+spec fn chord(cubic: Formula, a: Int, b: Int, d: Int) -> Ratio {
+  require d > 0
+
+  Ratio {
+    top: cubic.term(1) * d * d
+      + cubic.term(2) * d * (a + b)
+      + cubic.term(3) * (a * a + a * b + b * b),
+    bottom: cubic.denominator * d * d,
+  }
+}
+
+proof fn chord_is_secant(cubic: Formula, from: Ratio, to: Ratio) {
+  require cubic.terms.size == 4, from.bottom == to.bottom
+  claim is_secant(
+    chord(cubic, from.top, to.top, from.bottom),
+    from,
+    cubic.value(from),
+    to,
+    cubic.value(to),
+  )
+
+  written_out(cubic, from)
+  written_out(cubic, to)
+  line = chord(cubic, from.top, to.top, from.bottom)
+  prove cubic.value(to).top - cubic.value(from).top == line.top * (to.top - from.top)
+  secant_over_one_bottom(line, from, cubic.value(from), to, cubic.value(to))
+}
+
+proof fn secant_over_one_bottom(line: Ratio, x0: Ratio, y0: Ratio, x1: Ratio, y1: Ratio) {
+  require x1.bottom == x0.bottom, y0.bottom == line.bottom * x0.bottom, y1.bottom == y0.bottom
+  require y1.top - y0.top == line.top * (x1.top - x0.top)
+  claim is_secant(line, x0, y0, x1, y1)
+}
+
+proof fn order_over_one_bottom(a: Ratio, b: Ratio) {
+  require a.bottom == b.bottom
+  claim a.at_most(b) == (a.top <= b.top)
+}
+
+proof fn gentleness_over_one_bottom(slope: Ratio, line: Ratio) {
+  require slope.bottom == line.bottom, is_gentle(slope, line)
+  claim 0 <= slope.top <= 3 * line.top or 3 * line.top <= slope.top <= 0
+}
+
+proof fn follows_chord(cubic: Formula, from: Ratio, to: Ratio, u: Ratio, v: Ratio) {
+  spec d = from.bottom
+  spec line = chord(cubic, from.top, to.top, d)
+
+  require cubic.terms.size == 4, to.bottom == d, u.bottom == d, v.bottom == d
+  require from.top < to.top, from.top <= u.top <= v.top <= to.top
+  require is_gentle(cubic.slope(from), line), is_gentle(cubic.slope(to), line)
+
+  claim if line.top >= 0 {
+    cubic.value(u).at_most(cubic.value(v))
+  } else {
+    cubic.value(v).at_most(cubic.value(u))
+  }
+
+  written_out(cubic, from)
+  written_out(cubic, to)
+  written_out(cubic, u)
+  written_out(cubic, v)
+  gentleness_over_one_bottom(cubic.slope(from), line)
+  gentleness_over_one_bottom(cubic.slope(to), line)
+  k1 = cubic.term(1) * d * d
+  k2 = cubic.term(2) * d
+  k3 = cubic.term(3)
+  if line.top >= 0 {
+    whole_cubic_rises(k1, k2, k3, from.top, to.top, u.top, v.top)
+    order_over_one_bottom(cubic.value(u), cubic.value(v))
+  } else {
+    whole_cubic_rises(-k1, -k2, -k3, from.top, to.top, u.top, v.top)
+    order_over_one_bottom(cubic.value(v), cubic.value(u))
+  }
+}
+
+// Writes x over a multiple of its denominator.
+spec fn expanded(x: Ratio, factor: Int) -> Ratio {
+  opaque
+
+  require factor > 0
+  claim result.bottom == x.bottom * factor and result.same(x)
+  claim result.at_most(x) and x.at_most(result)
+
+  Ratio { top: x.top * factor, bottom: x.bottom * factor }
+}
+
+// A cubic whose slopes at two points are gentle never turns back between them (Fritsch and Carlson,
+// 1980).
+pub proof fn never_turns_back(
+  cubic: Formula,
+  x0: Ratio,
+  y0: Ratio,
+  first: Ratio,
+  x1: Ratio,
+  y1: Ratio,
+  last: Ratio,
+  line: Ratio,
+  u: Ratio,
+  v: Ratio,
+) {
+  require cubic.terms.size == 4, touches(cubic, x0, y0, first), touches(cubic, x1, y1, last)
+  require is_secant(line, x0, y0, x1, y1), is_gentle(first, line), is_gentle(last, line)
+  require not x1.at_most(x0), x0.at_most(u), u.at_most(v), v.at_most(x1)
+  claim go_one_way(y0, cubic.value(u), cubic.value(v), y1)
+
+  from = expanded(x0, x1.bottom * u.bottom * v.bottom)
+  to = expanded(x1, x0.bottom * u.bottom * v.bottom)
+  near = expanded(u, x0.bottom * x1.bottom * v.bottom)
+  far = expanded(v, x0.bottom * x1.bottom * u.bottom)
+  order_over_one_bottom(from, near)
+  order_over_one_bottom(near, far)
+  order_over_one_bottom(far, to)
+  order_over_one_bottom(to, from)
+  prove from.top < to.top and from.top <= near.top <= far.top <= to.top
+
+  touch_carries_over(cubic, x0, from, y0, first)
+  touch_carries_over(cubic, x1, to, y1, last)
+  own = chord(cubic, from.top, to.top, from.bottom)
+  chord_is_secant(cubic, from, to)
+  secant_carries_over(line, x0, y0, x1, y1, own, from, cubic.value(from), to, cubic.value(to))
+  gentleness_carries_over(first, cubic.slope(from), line, own)
+  gentleness_carries_over(last, cubic.slope(to), line, own)
+  follows_chord(cubic, from, to, from, near)
+  follows_chord(cubic, from, to, near, far)
+  follows_chord(cubic, from, to, far, to)
+
+  formula.same_point_same_value(cubic, near, u)
+  formula.same_point_same_value(cubic, far, v)
+  one_way_carries_over(
+    cubic.value(from),
+    cubic.value(near),
+    cubic.value(far),
+    cubic.value(to),
+    y0,
+    cubic.value(u),
+    cubic.value(v),
+    y1,
+  )
+}
+
+pub proof fn one_way_carries_over(
+  a: Ratio,
+  b: Ratio,
+  c: Ratio,
+  d: Ratio,
+  like_a: Ratio,
+  like_b: Ratio,
+  like_c: Ratio,
+  like_d: Ratio,
+) {
+  require go_one_way(a, b, c, d), a.same(like_a), b.same(like_b), c.same(like_c), d.same(like_d)
+  claim go_one_way(like_a, like_b, like_c, like_d)
+
+  ratio.same_is_both_ways(a, like_a)
+  ratio.same_is_both_ways(b, like_b)
+  ratio.same_is_both_ways(c, like_c)
+  ratio.same_is_both_ways(d, like_d)
+}
+
+pub proof fn touch_carries_over(cubic: Formula, x: Ratio, like_x: Ratio, y: Ratio, slope: Ratio) {
+  require touches(cubic, x, y, slope), x.same(like_x)
+  claim touches(cubic, like_x, y, slope)
+
+  formula.same_point_same_value(cubic, like_x, x)
+  formula.same_point_same_value(cubic.derivative(), like_x, x)
+  ratio.same_is_transitive(cubic.value(like_x), cubic.value(x), y)
+  ratio.same_is_transitive(cubic.slope(like_x), cubic.slope(x), slope)
+}
+
+// A cubic in Bernstein form from a/q to b/q, at n/d.
+pub spec fn bernstein(c0: Int, c1: Int, c2: Int, c3: Int, past: Int, left: Int) -> Int {
+  c0 * left * left * left
+    + c1 * past * left * left
+    + c2 * past * past * left
+    + c3 * past * past * past
+}
+
+// A cubic's first and last two Bernstein coefficients set its values and slopes at the ends.
+pub proof fn bernstein_touches(
+  cubic: Formula,
+  c0: Int,
+  c1: Int,
+  c2: Int,
+  c3: Int,
+  a: Int,
+  b: Int,
+  q: Int,
+) {
+  spec w = b - a
+
+  require every at: Pair {
+    height(cubic, at.n, at.d) == bernstein(c0, c1, c2, c3, q * at.n - a * at.d, b * at.d - q * at.n)
+  }
+
+  claim height(cubic, a, q) == c0 * w * w * w * q * q * q
+  claim height(cubic, b, q) == c3 * w * w * w * q * q * q
+  claim steepness(cubic, a, q) == (c1 - 3 * c0) * w * w * q * q * q
+  claim steepness(cubic, b, q) == (3 * c3 - c2) * w * w * q * q * q
+
+  prove every at in [
+    Pair { n: 0, d: 1 },
+    Pair { n: 1, d: 0 },
+    Pair { n: 1, d: 1 },
+    Pair { n: -1, d: 1 },
+  ] {
+    height(cubic, at.n, at.d) == bernstein(c0, c1, c2, c3, q * at.n - a * at.d, b * at.d - q * at.n)
+  }
+
+  prove cubic.term(0) == bernstein(c0, c1, c2, c3, -a, b)
+  prove cubic.term(3) == bernstein(c0, c1, c2, c3, q, -q)
+  prove 2 * (cubic.term(1) + cubic.term(3))
+    == bernstein(c0, c1, c2, c3, q - a, b - q) - bernstein(c0, c1, c2, c3, -q - a, b + q)
+  prove 2 * (cubic.term(0) + cubic.term(2))
+    == bernstein(c0, c1, c2, c3, q - a, b - q) + bernstein(c0, c1, c2, c3, -q - a, b + q)
+  prove cubic.term(1)
+    == q * (-3 * c0 * b * b + c1 * (b * b + 2 * a * b) - c2 * (a * a + 2 * a * b) + 3 * c3 * a * a)
+  prove cubic.term(2) == q * q * (3 * c0 * b - c1 * (2 * b + a) + c2 * (2 * a + b) - 3 * c3 * a)
+}
+
+pub proof fn denominator_is_positive(scale: Int, q: Int, w: Int) {
+  require scale > 0, q > 0, w > 0
+  claim scale * q * w * w * w > 0
+
+  prove scale * q > 0
+  prove scale * q * w > 0
+  prove scale * q * w * w > 0
+}
+
+proof fn touches_over_scale(
+  cubic: Formula,
+  x: Int,
+  y: Int,
+  slope: Int,
+  q: Int,
+  scale: Int,
+  w: Int,
+) {
+  require cubic.terms.size == 4, q > 0, scale > 0, cubic.denominator == scale * q * w * w * w
+  require height(cubic, x, q) == y * q * w * w * w * q * q * q
+  require steepness(cubic, x, q) == slope * w * w * w * q * q * q
+  claim touches(
+    cubic,
+    Ratio { top: x, bottom: q },
+    Ratio { top: y, bottom: scale },
+    Ratio { top: slope, bottom: scale },
+  )
+
+  written_out(cubic, Ratio { top: x, bottom: q })
+}
+
+pub proof fn weights_touch(
+  reduced: Formula,
+  cubic: Formula,
+  c0: Int,
+  c1: Int,
+  c2: Int,
+  c3: Int,
+  a: Int,
+  y0: Int,
+  m0: Int,
+  b: Int,
+  y1: Int,
+  m1: Int,
+  q: Int,
+  scale: Int,
+) {
+  spec w = b - a
+
+  require cubic.terms.size == 4, q > 0, scale > 0, cubic.denominator == scale * q * w * w * w
+  require c0 == y0 * q, c1 == 3 * c0 + m0 * w, c3 == y1 * q, c2 == 3 * c3 - m1 * w
+  require every at: Pair {
+    height(cubic, at.n, at.d) == bernstein(c0, c1, c2, c3, q * at.n - a * at.d, b * at.d - q * at.n)
+  }
+
+  require every x: Ratio { cubic.value(x).same(reduced.value(x)) }
+
+  claim touches(
+    reduced,
+    Ratio { top: a, bottom: q },
+    Ratio { top: y0, bottom: scale },
+    Ratio { top: m0, bottom: scale },
+  )
+  claim touches(
+    reduced,
+    Ratio { top: b, bottom: q },
+    Ratio { top: y1, bottom: scale },
+    Ratio { top: m1, bottom: scale },
+  )
+
+  bernstein_touches(cubic, c0, c1, c2, c3, a, b, q)
+  touches_over_scale(cubic, a, y0, m0, q, scale, w)
+  touches_over_scale(cubic, b, y1, m1, q, scale, w)
+  same_values_touch(
+    cubic,
+    reduced,
+    Ratio { top: a, bottom: q },
+    Ratio { top: y0, bottom: scale },
+    Ratio { top: m0, bottom: scale },
+  )
+  same_values_touch(
+    cubic,
+    reduced,
+    Ratio { top: b, bottom: q },
+    Ratio { top: y1, bottom: scale },
+    Ratio { top: m1, bottom: scale },
+  )
+}
+
+pub proof fn same_values_touch(a: Formula, b: Formula, x: Ratio, y: Ratio, slope: Ratio) {
+  require every at: Ratio { a.value(at).same(b.value(at)) }, touches(a, x, y, slope)
+  claim touches(b, x, y, slope)
+
+  formula.same_values_same_slope(a, b, x)
+  ratio.same_is_transitive(b.value(x), a.value(x), y)
+  ratio.same_is_transitive(b.slope(x), a.slope(x), slope)
+}
