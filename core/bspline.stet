@@ -434,10 +434,7 @@ pub proof fn nothing_repeats_beyond(knots: [Fraction], highest: Ratio, x: Ratio)
   decreases knots.size
   claim repeats(knots, x) == 0
 
-  if knots.size > 0 {
-    nothing_repeats_beyond(knots[..knots.size - 1], highest, x)
-    ratio.same_is_both_ways(knots[knots.size - 1].value(), x)
-  }
+  if knots.size > 0 { nothing_repeats_beyond(knots[..knots.size - 1], highest, x) }
 }
 
 proof fn joints_are_allowed_for(knots: [Fraction], degree: Int, curve: Piecewise) {

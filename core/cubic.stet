@@ -29,13 +29,8 @@ pub proof fn written_out(cubic: Formula, x: Ratio) {
     bottom: cubic.denominator * x.bottom * x.bottom,
   }
 
-  prove formula.sum_at(cubic.terms, x) == height(cubic, x.top, x.bottom) by {
-    unfold formula.sum_at(cubic.terms, x) 5
-  }
-
-  prove formula.sum_at(cubic.derivative().terms, x) == steepness(cubic, x.top, x.bottom) by {
-    unfold formula.sum_at(cubic.derivative().terms, x) 4
-  }
+  prove formula.sum_at(cubic.terms, x) == height(cubic, x.top, x.bottom)
+  prove formula.sum_at(cubic.derivative().terms, x) == steepness(cubic, x.top, x.bottom)
 }
 
 // Says whether a slope is between zero and three times a line's.
@@ -64,10 +59,14 @@ proof fn quadratic_keeps_sign(first: Int, middle: Int, last: Int, n: Int, d: Int
   claim first * d * d + 2 * middle * n * d + last * n * n >= 0
 
   least = min(first, last)
-  mul_nonnegative(first - least, d * d)
-  mul_nonnegative(last - least, n * n)
-  mul_nonnegative(middle + least, n * d)
-  mul_nonnegative(least, (d - n) * (d - n))
+
+  // It's the sum of these four products.
+  proof {
+    mul_nonnegative(first - least, d * d)
+    mul_nonnegative(last - least, n * n)
+    mul_nonnegative(2 * (middle + least), n * d)
+    mul_nonnegative(least, (d - n) * (d - n))
+  }
 }
 
 proof fn whole_slope_keeps_sign(k1: Int, k2: Int, k3: Int, a: Int, b: Int, x: Int) {
@@ -80,8 +79,6 @@ proof fn whole_slope_keeps_sign(k1: Int, k2: Int, k3: Int, a: Int, b: Int, x: In
   claim k1 + 2 * k2 * x + 3 * k3 * x * x >= 0
 
   quadratic_keeps_sign(first, middle, last, x - a, b - x)
-  prove (b - a) * (b - a) * (k1 + 2 * k2 * x + 3 * k3 * x * x)
-    == first * (b - x) * (b - x) + 2 * middle * (x - a) * (b - x) + last * (x - a) * (x - a)
 }
 
 // By Simpson's rule, a cubic's rise is a weighted sum of three of its slopes.
@@ -112,21 +109,6 @@ pub proof fn gentleness_carries_over(
 ) {
   require slope.same(like_slope), line.same(like_line), is_gentle(slope, line)
   claim is_gentle(like_slope, like_line)
-
-  gentleness_is_order(slope, line)
-  gentleness_is_order(like_slope, like_line)
-  ratio.same_is_both_ways(slope, like_slope)
-  ratio.same_is_both_ways(
-    Ratio { top: 3 * line.top, bottom: line.bottom },
-    Ratio { top: 3 * like_line.top, bottom: like_line.bottom },
-  )
-}
-
-proof fn gentleness_is_order(slope: Ratio, line: Ratio) {
-  spec zero = Ratio { top: 0, bottom: 1 }
-  spec most = Ratio { top: 3 * line.top, bottom: line.bottom }
-
-  claim is_gentle(slope, line) == (slope.is_between(zero, most) or slope.is_between(most, zero))
 }
 
 pub proof fn secant_carries_over(
@@ -145,16 +127,12 @@ pub proof fn secant_carries_over(
   require is_secant(line, x0, y0, x1, y1), is_secant(like_line, like_x0, like_y0, like_x1, like_y1)
   claim line.same(like_line)
 
-  ratio.sums_are_same(x1, like_x1, x0, like_x0)
-  ratio.sums_are_same(y1, like_y1, y0, like_y0)
-  ratio.products_are_same(like_line, like_line, x1.minus(x0), like_x1.minus(like_x0))
   ratio.same_carries_over(
     like_line.times(x1.minus(x0)),
     like_line.times(like_x1.minus(like_x0)),
     y1.minus(y0),
     like_y1.minus(like_y0),
   )
-  ratio.same_is_transitive(line.times(x1.minus(x0)), y1.minus(y0), like_line.times(x1.minus(x0)))
   ratio.factor_cancels(line, like_line, x1.minus(x0))
 }
 
@@ -183,7 +161,6 @@ proof fn chord_is_secant(cubic: Formula, from: Ratio, to: Ratio) {
   written_out(cubic, from)
   written_out(cubic, to)
   line = chord(cubic, from.top, to.top, from.bottom)
-  prove cubic.value(to).top - cubic.value(from).top == line.top * (to.top - from.top)
   secant_over_one_bottom(line, from, cubic.value(from), to, cubic.value(to))
 }
 
@@ -231,7 +208,6 @@ proof fn follows_chord(cubic: Formula, from: Ratio, to: Ratio, u: Ratio, v: Rati
     order_over_one_bottom(cubic.value(u), cubic.value(v))
   } else {
     whole_cubic_rises(-k1, -k2, -k3, from.top, to.top, u.top, v.top)
-    order_over_one_bottom(cubic.value(v), cubic.value(u))
   }
 }
 
@@ -272,8 +248,6 @@ pub proof fn never_turns_back(
   order_over_one_bottom(from, near)
   order_over_one_bottom(near, far)
   order_over_one_bottom(far, to)
-  order_over_one_bottom(to, from)
-  prove from.top < to.top and from.top <= near.top <= far.top <= to.top
 
   touch_carries_over(cubic, x0, from, y0, first)
   touch_carries_over(cubic, x1, to, y1, last)
@@ -287,7 +261,6 @@ pub proof fn never_turns_back(
   follows_chord(cubic, from, to, far, to)
 
   formula.same_point_same_value(cubic, near, u)
-  formula.same_point_same_value(cubic, far, v)
   one_way_carries_over(
     cubic.value(from),
     cubic.value(near),
@@ -324,9 +297,6 @@ pub proof fn touch_carries_over(cubic: Formula, x: Ratio, like_x: Ratio, y: Rati
   claim touches(cubic, like_x, y, slope)
 
   formula.same_point_same_value(cubic, like_x, x)
-  formula.same_point_same_value(cubic.derivative(), like_x, x)
-  ratio.same_is_transitive(cubic.value(like_x), cubic.value(x), y)
-  ratio.same_is_transitive(cubic.slope(like_x), cubic.slope(x), slope)
 }
 
 // A cubic in Bernstein form from a/q to b/q, at n/d.
@@ -374,18 +344,11 @@ pub proof fn bernstein_touches(
     == bernstein(c0, c1, c2, c3, q - a, b - q) - bernstein(c0, c1, c2, c3, -q - a, b + q)
   prove 2 * (cubic.term(0) + cubic.term(2))
     == bernstein(c0, c1, c2, c3, q - a, b - q) + bernstein(c0, c1, c2, c3, -q - a, b + q)
-  prove cubic.term(1)
-    == q * (-3 * c0 * b * b + c1 * (b * b + 2 * a * b) - c2 * (a * a + 2 * a * b) + 3 * c3 * a * a)
-  prove cubic.term(2) == q * q * (3 * c0 * b - c1 * (2 * b + a) + c2 * (2 * a + b) - 3 * c3 * a)
 }
 
 pub proof fn denominator_is_positive(scale: Int, q: Int, w: Int) {
   require scale > 0, q > 0, w > 0
   claim scale * q * w * w * w > 0
-
-  prove scale * q > 0
-  prove scale * q * w > 0
-  prove scale * q * w * w > 0
 }
 
 proof fn touches_over_scale(
@@ -459,13 +422,6 @@ pub proof fn weights_touch(
     Ratio { top: y0, bottom: scale },
     Ratio { top: m0, bottom: scale },
   )
-  same_values_touch(
-    cubic,
-    reduced,
-    Ratio { top: b, bottom: q },
-    Ratio { top: y1, bottom: scale },
-    Ratio { top: m1, bottom: scale },
-  )
 }
 
 pub proof fn same_values_touch(a: Formula, b: Formula, x: Ratio, y: Ratio, slope: Ratio) {
@@ -473,6 +429,4 @@ pub proof fn same_values_touch(a: Formula, b: Formula, x: Ratio, y: Ratio, slope
   claim touches(b, x, y, slope)
 
   formula.same_values_same_slope(a, b, x)
-  ratio.same_is_transitive(b.value(x), a.value(x), y)
-  ratio.same_is_transitive(b.slope(x), a.slope(x), slope)
 }

@@ -69,13 +69,6 @@ proof fn piece_is_drawn(before: [Piece], pieces: [Piece], points: [Point], i: In
   require if rises_to(points, i - 1) { before.size > 0 and before[before.size - 1].meets(piece, 1) }
 
   claim is_drawn(pieces, points, i + 1)
-
-  prove has_piece(pieces, points[i].x.value(), points, i)
-  prove every k in 1..i {
-    not rises_to(points, k) or has_piece(pieces, points[i].x.value(), points, k)
-  }
-
-  prove i == 1 or rises_to(points, i - 1) or is_split(points, piece.start.value())
 }
 
 proof fn split_is_drawn(pieces: [Piece], points: [Point], i: Int) {
@@ -104,8 +97,6 @@ proof fn same_slopes_meet(left: Piece, right: Piece, point: Point, slope: Fracti
   x = point.x.value()
   a = left.polynomial.formula()
   b = right.polynomial.formula()
-  ratio.same_is_transitive(a.value(x), point.y.value(), b.value(x))
-  ratio.same_is_transitive(a.slope(x), slope.value(), b.slope(x))
   formula.slopes_add_an_order(a, b, x, 0)
 }
 
@@ -121,7 +112,6 @@ proof fn stretch_has_piece(curve: Piecewise, points: [Point], i: Int) {
   claim curve.polynomial(:before, to.x.value()).value(to.x.value()).same(to.y.value())
   claim if to.x == curve.end { curve.value(to.x.value()).same(to.y.value()) }
 
-  unfold has_piece(curve.pieces, curve.end.value(), points, i)
   k = stretches_before(points, i)
   piece = curve.pieces[k].polynomial
   if k + 1 < curve.pieces.size {
@@ -138,7 +128,6 @@ proof fn stretch_has_piece(curve: Piecewise, points: [Point], i: Int) {
   }
 
   piecewise.piece_holds(curve.pieces, k, :before, to.x.value())
-  if to.x == curve.end { piecewise.piece_holds(curve.pieces, k, :after, to.x.value()) }
 }
 
 proof fn drawing_keeps_shape(curve: Piecewise, points: [Point]) {
@@ -158,19 +147,7 @@ proof fn drawing_keeps_shape(curve: Piecewise, points: [Point]) {
   }
 
   prove every x: Ratio { is_split(points, x) or curve.is_smooth_at(x, 1) } by {
-    if not is_split(points, x) {
-      prove every piece in curve.pieces {
-        if piece.start.value().same(x) { not is_split(points, piece.start.value()) }
-      } by {
-        prove every point in points {
-          point.x.value().same(x) == point.x.value().same(piece.start.value())
-        } by {
-          ratio.same_carries_over(point.x.value(), point.x.value(), piece.start.value(), x)
-        }
-      }
-
-      piecewise.is_as_smooth_as_pieces(curve, x, 1)
-    }
+    if not is_split(points, x) { piecewise.is_as_smooth_as_pieces(curve, x, 1) }
   }
 }
 
@@ -179,7 +156,6 @@ pub proof fn shape_carries_over(curve: Piecewise, like: Piecewise, points: [Poin
   require like.is_merged_from(curve), keeps_shape(curve, points)
   claim keeps_shape(like, points)
 
-  prove every i in 0..points.size { reached(like, points, i) == reached(curve, points, i) }
   prove is_smooth_but_for_splits(like, points, 1)
   prove like.fits_degree(3)
   prove every x: Ratio { like.value(x) == curve.value(x) }
@@ -208,7 +184,6 @@ proof fn gentle_cubic_joins(
   }
 
   cubic.same_values_touch(piece.formula(), whole, x0, y0, first.value())
-  cubic.same_values_touch(piece.formula(), whole, x1, y1, last.value())
   cubic.gentleness_carries_over(first.value(), first.value(), straight, line(from, to))
   cubic.gentleness_carries_over(last.value(), last.value(), straight, line(from, to))
 
@@ -236,11 +211,6 @@ proof fn gentle_cubic_joins(
 proof fn quotient_has_sign(part: Ratio, slope: Ratio, weight: Ratio, span: Ratio, extra: Ratio) {
   require span.top > 0, extra.top > 0, weight.same(span.plus(extra)), part.times(slope).same(weight)
   claim span.at_most(weight) and part.top != 0 and (part.top > 0) == (slope.top > 0)
-
-  ratio.same_is_both_ways(weight, span.plus(extra))
-  prove span.at_most(span.plus(extra))
-  ratio.signs_are_same(weight, span.plus(extra))
-  ratio.signs_are_same(part.times(slope), weight)
 }
 
 // A slope's weight is at least a third of both, so the mean is at most three times that slope.
@@ -298,10 +268,7 @@ proof fn rising_mean_is_gentle(
 
   claim is_gentle(mean, slope)
 
-  ratio.signs_are_same(parts, part.plus(other))
   ratio.signs_are_same(weights, span.times(three))
-  ratio.signs_are_same(mean.times(parts), weights)
-  prove mean.top > 0
 
   // part · mean ≤ parts · mean = 3 · span ≤ 3 · weight = 3 · slope · part
   ratio.same_is_both_ways(parts, part.plus(other))
@@ -312,10 +279,8 @@ proof fn rising_mean_is_gentle(
   ratio.same_is_both_ways(weights, span.times(three))
   ratio.same_is_both_ways(part.times(slope), weight)
   ratio.factor_keeps_order(span, part.times(slope), three)
-  prove part.times(slope).times(three) == slope.times(three).times(part)
   prove mean.times(part).at_most(slope.times(three).times(part))
   ratio.factor_keeps_order(mean, slope.times(three), part)
-  prove mean.at_most(slope.times(three))
 }
 
 proof fn reflection_is_gentle(slope: Ratio, twice: Ratio, straight: Ratio, neighbor: Ratio) {
@@ -328,12 +293,7 @@ proof fn reflection_is_gentle(slope: Ratio, twice: Ratio, straight: Ratio, neigh
     bottom: straight.bottom * neighbor.bottom,
   }
 
-  ratio.sums_are_same(twice, straight.plus(straight), neighbor, neighbor)
   ratio.same_is_transitive(slope, twice.minus(neighbor), straight.plus(straight).minus(neighbor))
-  ratio.same_is_transitive(slope, straight.plus(straight).minus(neighbor), exact)
   ratio.signs_are_same(slope, exact)
-  prove 0 <= exact.top <= 3 * straight.top * neighbor.bottom
-    or 3 * straight.top * neighbor.bottom <= exact.top <= 0
-  prove is_gentle(exact, straight)
   cubic.gentleness_carries_over(exact, slope, straight, straight)
 }

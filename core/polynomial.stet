@@ -238,13 +238,8 @@ fn between(weights: [Integer], a: Integer, b: Integer, q: Integer) -> List<Integ
 
   past = [a.neg(), q]
   left = [b, q.neg()]
-  prove every at: Pair { form_at(past, at) == q.value() * at.n - a.value() * at.d } by {
-    forms.linear_form(past, at)
-  }
-
-  prove every at: Pair { form_at(left, at) == b.value() * at.d - q.value() * at.n } by {
-    forms.linear_form(left, at)
-  }
+  prove every at: Pair { form_at(past, at) == q.value() * at.n - a.value() * at.d }
+  prove every at: Pair { form_at(left, at) == b.value() * at.d - q.value() * at.n }
 
   forms.substituted(weights, past, left)
 }
@@ -287,8 +282,6 @@ proof fn hermite_touches(
   claim hermite.touches(at)
 
   cubic.touch_carries_over(hermite.formula(), like_x, at.x.value(), like_y, like_slope)
-  same_is_transitive(hermite.formula().value(at.x.value()), like_y, at.y.value())
-  same_is_transitive(hermite.formula().slope(at.x.value()), like_slope, at.slope.value())
 }
 
 // A constant has degree 0, even if it's zero.

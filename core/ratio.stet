@@ -155,8 +155,6 @@ pub proof fn factor_cancels(a: Ratio, b: Ratio, factor: Ratio) {
 
   gap = a.minus(b).top
   prove gap * (factor.top * factor.bottom) == 0
-  prove factor.top * factor.bottom != 0
-  prove gap == 0
 }
 
 pub proof fn factor_keeps_order(a: Ratio, b: Ratio, factor: Ratio) {
@@ -165,8 +163,6 @@ pub proof fn factor_keeps_order(a: Ratio, b: Ratio, factor: Ratio) {
 
   gap = b.minus(a).top
   prove b.times(factor).minus(a.times(factor)).top == gap * (factor.top * factor.bottom)
-  prove factor.top * factor.bottom > 0
-  prove (gap * (factor.top * factor.bottom) >= 0) == (gap >= 0)
 }
 
 pub proof fn signs_are_same(a: Ratio, b: Ratio) {

@@ -39,6 +39,7 @@ pub fn curve(table: Table) -> Piecewise {
   points = table.points[..]
   var pieces = List<Piece>(), leaving: Fraction? = none
   for i in 1..points.size {
+    // `leaving` is the slope at the last point drawn, unless that's the end of a side.
     invariant is_drawn(pieces, points, i)
     invariant (leaving is not none) == is_inside(points, i - 1)
     invariant if leaving is some(slope) {
@@ -92,8 +93,6 @@ fn between(from: Point, to: Point, leaving: Fraction?, arriving: Fraction?) -> P
     if arriving is some(slope) {
       cubic.gentleness_carries_over(slope.value(), slope.value(), line(from, to), straight.value())
     }
-
-    prove is_gentle(straight.value(), straight.value())
   }
 
   first = leaving else end_slope(straight, arriving else straight)
@@ -116,7 +115,6 @@ fn inner_slope(before: Point, point: Point, after: Point) -> Fraction {
   b = secant(point, after)
   slope = harmonic_mean(a, b, width(before, point), width(point, after))
   proof cubic.gentleness_carries_over(slope.value(), slope.value(), a.value(), line(before, point))
-  proof cubic.gentleness_carries_over(slope.value(), slope.value(), b.value(), line(point, after))
   slope
 }
 

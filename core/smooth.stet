@@ -69,6 +69,7 @@ fn largest_miss(table: Table, curve: Piecewise) -> Fraction {
   var largest = miss_at(table, curve, 0)
   spec var worst = 0
   for i in 1..table.points.size {
+    // Some point really is missed by that much.
     invariant 0 <= worst < i and gap(curve, points, worst).same(largest.value())
     invariant every k in 0..i { gap(curve, points, k).at_most(largest.value()) }
     invariant every k in 0..i { is_inside(points, k) or gap(curve, points, k).top == 0 }
@@ -106,8 +107,6 @@ fn miss_at(table: Table, curve: Piecewise, index: Size) -> Fraction {
       reached(curve, table.points, index).minus(y),
     )
     ratio.sizes_are_same(error.value(), reached(curve, table.points, index).minus(y))
-    prove miss.value() == error.value().abs()
-    ratio.same_is_both_ways(exact, miss.value())
     ratio.zero_is_only_itself(exact, miss.value())
   }
 
@@ -122,7 +121,6 @@ fn curve_of(table: Table, take coefficients: List<Fraction>) -> Piecewise {
   knots = knots_for(table)
   if knots.size != coefficients.size + 4 { panic("a cubic has four more knots than coefficients") }
   form = BSpline { degree: 3, knots, coefficients }
-  prove table.points[1].x.value().at_most(table.points[table.points.size - 1].x.value())
   prove form.is_valid()
   curve = form.piecewise()
 
@@ -159,14 +157,8 @@ fn knots_for(table: Table) -> List<Fraction> {
 
   var knots = List<Fraction>()
   for i, point in table.points {
-    invariant knots.size >= if i == 0 { 0 } else if i < points.size { 4 } else { 8 }
     invariant if i == 0 { knots.size == 0 } else { knots[3] == first }
     invariant if i == points.size { knots[knots.size - 4] == last }
-    invariant bspline.in_order(knots)
-    invariant if i > 0 {
-      every knot in knots { knot.value().at_most(points[i - 1].x.value()) }
-    }
-
     invariant every x: Ratio { repeats(knots, x) <= 1 or is_end(points, x) }
 
     is_outer = i == 0 or i == table.points.size - 1

@@ -142,7 +142,6 @@ pub fn secant(from: Point, to: Point) -> Fraction {
   proof {
     exact_run = to.x.value().minus(from.x.value())
     exact_rise = to.y.value().minus(from.y.value())
-    ratio.products_are_same(slope.value(), slope.value(), run.value(), exact_run)
     ratio.same_carries_over(
       slope.value().times(run.value()),
       slope.value().times(exact_run),
