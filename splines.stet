@@ -14,7 +14,8 @@ import ./core/polynomial { Polynomial }
 import ./core/problem
 import ./core/ratio
 import ./core/shape
-import ./core/smooth { Ends }
+import ./core/smooth
+import ./core/solver { Ends }
 import ./core/table { Table }
 import ./core/thinning
 
@@ -26,8 +27,8 @@ pub type Count = problem.Count
 pub type Ratio = ratio.Ratio  // Only claims use this.
 
 // A call fails with :overflow if the curve that it would return has a coefficient whose numerator
-// or denominator needs more bits than this. Other numbers, such as values and bounds, have no
-// limit.
+// or denominator needs more bits than this, or if a y in its table does. Other numbers, such as
+// values and bounds, have no limit.
 pub const max_coefficient_bits = problem.max_coefficient_bits
 
 // Both fields describe the same curve, so a claim about its values holds for the knots and
@@ -191,7 +192,7 @@ pub fn Spline.from_pieces(breaks: [Fraction], polynomials: [List<Fraction>]) -> 
 
 // Every Spline is made here. Each call claims that it only overflows if this fails, and that it
 // only hands this its own result. So no curve along the way can cause an overflow. Only `integral`
-// can find one sooner, as it works out its coefficients.
+// can find one sooner, as it works out its coefficients, and a table that has too long a y.
 fn assemble(take form: BSpline, take curve: Piecewise) -> Spline fails Problem {
   spec coefficients = old form.coefficients
 

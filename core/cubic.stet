@@ -1,4 +1,5 @@
 // Cubics that are given by their values and slopes at two points, and when one never turns back.
+// Nothing here runs.
 
 import ./forms { Pair }
 import ./formula { Formula }
@@ -97,6 +98,7 @@ proof fn whole_cubic_rises(k1: Int, k2: Int, k3: Int, a: Int, b: Int, u: Int, v:
   mul_nonnegative(v - u, k1 + k2 * (u + v) + k3 * (u * u + u * v + v * v))
 }
 
+// Says whether a cubic has this value and this slope at x.
 pub spec fn touches(cubic: Formula, x: Ratio, y: Ratio, slope: Ratio) -> Bool {
   cubic.value(x).same(y) and cubic.slope(x).same(slope)
 }
@@ -299,7 +301,7 @@ pub proof fn touch_carries_over(cubic: Formula, x: Ratio, like_x: Ratio, y: Rati
   formula.same_point_same_value(cubic, like_x, x)
 }
 
-// A cubic in Bernstein form from a/q to b/q, at n/d.
+// A cubic in terms of how far a point is past the start of a stretch, and how much of that is left.
 pub spec fn bernstein(c0: Int, c1: Int, c2: Int, c3: Int, past: Int, left: Int) -> Int {
   c0 * left * left * left
     + c1 * past * left * left

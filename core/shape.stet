@@ -105,7 +105,6 @@ fn between(from: Point, to: Point, leaving: Fraction?, arriving: Fraction?) -> P
   piece
 }
 
-// Returns a weighted harmonic mean of the two lines' slopes, or zero where the table turns.
 fn inner_slope(before: Point, point: Point, after: Point) -> Fraction {
   require before.x.is_below(point.x), point.x.is_below(after.x)
   claim is_gentle(result.value(), line(before, point))
@@ -118,7 +117,7 @@ fn inner_slope(before: Point, point: Point, after: Point) -> Fraction {
   slope
 }
 
-// Returns 3(g + h) / ((g + 2h)/a + (2g + h)/b).
+// Returns 3(g + h) / ((g + 2h)/a + (2g + h)/b), or zero where the table turns or is level.
 fn harmonic_mean(a: Fraction, b: Fraction, g: Fraction, h: Fraction) -> Fraction {
   require g.is_positive(), h.is_positive()
   claim is_gentle(result.value(), a.value()) and is_gentle(result.value(), b.value())
@@ -159,6 +158,7 @@ fn harmonic_mean(a: Fraction, b: Fraction, g: Fraction, h: Fraction) -> Fraction
   mean
 }
 
+// Returns the slope that makes the end's piece a parabola, or zero if that sets off the wrong way.
 fn end_slope(straight: Fraction, neighbor: Fraction) -> Fraction {
   proved require is_gentle(neighbor.value(), straight.value())
   claim is_gentle(result.value(), straight.value())
