@@ -25,7 +25,7 @@
 - Two points at one x split a table even if they have the same y, so the curve may have a corner there.
 - A shape-keeping curve's slope at an inner point is 3(g + h) / ((g + 2h)/a + (2g + h)/b), where the lines before and after it have slopes a and b, and widths g and h. It's zero if a and b differ in sign, or either is zero. At an end it's twice the line's slope less the neighbor's, or zero if that has the opposite sign to the line's. Two points alone give their line.
 - With a positive tolerance, the smoothest curve is still exact at both ends of each side of a split, in its value and in its end condition. A side that's a straight line, or has just two points, isn't rounded at all.
-- The smoothest curve is rounded much more finely than the tolerance asks, so it usually misses by under a thousandth of it.
+- The smoothest curve is rounded much more finely than the tolerance asks, so it usually misses by under a thousandth of it. If the tolerance is so fine that a rounded number would need 512 bits, the exact one is kept where it's shorter.
 - Bounds on a stretch that ends at a jump cover both sides of it. A curve that's restricted to end at a jump ends with the value before it.
 - A definite integral from a later point to an earlier one changes sign, while bounds and restrictions refuse such a stretch. Bounds may be asked of a single point.
 - Thinning is greedy, and may not find the fewest knots. It never moves or adds a knot, or tries a lower degree. It keeps the values at both ends unless the curve is made of level steps.
