@@ -112,8 +112,10 @@ pub fn Spline.shape_keeping(points: [(Fraction, Fraction)]) -> Spline fails Prob
 
   claim if table.is_accepted(rows) {
     succeeds or (fails :overflow(_) and assemble failed _)
+  } else if fails :overflow(index) {
+    table.has_long_y(rows, index)
   } else {
-    fails and Table.new failed _
+    fails
   }
 
   claim before assemble(_, curve) { shape.keeps_shape(curve, rows) }
@@ -147,8 +149,10 @@ pub fn Spline.smoothest(
     fails :negative_tolerance
   } else if table.is_accepted(rows) {
     succeeds or (fails :overflow(_) and assemble failed _)
+  } else if fails :overflow(index) {
+    table.has_long_y(rows, index)
   } else {
-    fails and Table.new failed _
+    fails
   }
 
   claim before assemble(_, curve) { smooth.is_fit(curve, rows, tolerance.value()) }

@@ -83,10 +83,15 @@ pub spec fn is_smooth_but_for_splits(curve: Piecewise, points: [Point], order: I
   every x: Ratio { is_split(points, x) or curve.is_smooth_at(x, order) }
 }
 
+pub spec fn has_long_y(points: [Point], index: Int) -> Bool {
+  0 <= index < points.size and not is_short_enough(points[index].y)
+}
+
 // Reads a table, in reverse if it falls. It's refused just as the B-spline form of its polyline
 // would be.
 pub fn Table.new(rows: [(Fraction, Fraction)]) -> Table fails Problem {
   claim succeeds == is_accepted(as_read(rows))
+  claim if fails :overflow(index) { has_long_y(as_read(rows), index) }
   claim if succeeds { result.points == as_read(rows) }
 
   [(first, _), .., (last, _)] = rows else fail :empty_domain
@@ -100,6 +105,7 @@ pub fn Table.new(rows: [(Fraction, Fraction)]) -> Table fails Problem {
 fn check(points: [Point]) fails Problem {
   require points.size >= 2
   claim succeeds == is_accepted(points)
+  claim if fails :overflow(index) { has_long_y(points, index) }
 
   for i in 1..points.size {
     if points[i].x.is_below(points[i - 1].x) { fail :out_of_order(points[i].x) }
