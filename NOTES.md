@@ -1,7 +1,7 @@
 # Notes
 
 ## Open questions
-- **Should a y that's too long for a coefficient be refused, even where the smooth curve wouldn't need it?** Here it's an `:overflow` with the point's index, since both kinds refuse the tables that a polyline refuses. A tolerance could otherwise round such a y away.
+- **Is refusing right for an end slope that would make a shape-keeping curve overshoot or turn back?** The ticket lets me give any slope, but rule 10 can't hold for one that points against its line, isn't zero on a level line, or is too steep. Changing the slope would break rule 12, so the call fails with `:turns_back`, on just those inputs. A slope that's only too steep could be met by adding a joint between the two points, but here a curve only joins at its points.
 
 ## Rules that must always hold
 1. At every point, a sum or a product of two curves is exactly the sum or the product of their values.
@@ -15,6 +15,7 @@
 9. A curve drawn through a table passes exactly through each point, or within the tolerance that I gave. At a split, it arrives at the earlier point from the left.
 10. Between two neighboring points, a shape-keeping curve goes from one value to the other without overshooting or turning back.
 11. Except at a split, neither kind has a corner, and the smoothest has no jump in its second derivative.
+12. A shape-keeping curve that I get back has exactly the end slopes that I gave.
 
 ## Other rules
 - A curve has no value outside its domain, and is never extrapolated.
@@ -23,7 +24,10 @@
 - A table can't split at its first or last point, or have three points at one x.
 - A table whose last x is below its first is reversed before anything else. So "start", "earlier" and "later" go by the reversed table, at a split too, and so does the x or the index in a refusal.
 - Two points at one x split a table even if they have the same y, so the curve may have a corner there.
-- A shape-keeping curve's slope at an inner point is 3(g + h) / ((g + 2h)/a + (2g + h)/b), where the lines before and after it have slopes a and b, and widths g and h. It's zero if a and b differ in sign, or either is zero. At an end it's twice the line's slope less the neighbor's, or zero if that has the opposite sign to the line's. Two points alone give their line.
+- A shape-keeping curve's slope at an inner point is 3(g + h) / ((g + 2h)/a + (2g + h)/b), where the lines before and after it have slopes a and b, and widths g and h. It's zero if a and b differ in sign, or either is zero. At an end with no slope given, it's twice the line's slope less the neighbor's, or zero if that has the opposite sign to the line's. If a side has just two points, a slope that's given at one is the neighbor's for the other, and with none given they give their line.
+- A given slope is refused only if the cubic on its stretch would really turn back. Where the stretch's end slopes are p and q times its line's, the cubic is kept if neither is negative, and p + q ≤ 3 or (p + q - 3)² ≤ pq. So it may come to rest on the way. A level line only takes slopes of zero.
+- A bad table is reported before a slope that turns back, the first stretch before the last, and both before a coefficient of the curve that overflows.
+- A y that's too long for a coefficient is an `:overflow` with the point's index, even where a tolerance could round it away.
 - With a positive tolerance, the smoothest curve is still exact at both ends of each side of a split, in its value and in its end condition. A side that's a straight line, or has just two points, isn't rounded at all.
 - The smoothest curve is rounded much more finely than the tolerance asks, so it usually misses by under a thousandth of it. If the tolerance is so fine that a rounded number would need 512 bits, the exact one is kept where it's shorter.
 - Bounds on a stretch that ends at a jump cover both sides of it. A curve that's restricted to end at a jump ends with the value before it.
