@@ -15,8 +15,7 @@ import ./core/problem
 import ./core/ratio
 import ./core/shape
 import ./core/smooth
-import ./core/solver { Ends }
-import ./core/table { Table }
+import ./core/table { Ends, Table }
 import ./core/thinning
 
 pub type Fraction = fraction.Fraction

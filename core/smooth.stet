@@ -4,8 +4,8 @@ import ./bspline { BSpline }
 import ./fraction { Fraction, repeats }
 import ./piecewise { Piecewise }
 import ./ratio { Ratio }
-import ./solver { Ends }
-import ./table { Point, Table, is_inside, is_smooth_but_for_splits, is_split, reached, spans }
+import ./solver
+import ./table { Ends, Point, Table, is_inside, is_smooth_but_for_splits, is_split, reached, spans }
 
 // A curve, and the most by which it misses a point.
 pub data Fit { curve: Piecewise, miss: Fraction }

@@ -4,15 +4,13 @@
 import big { Integer }
 import ./fraction { Fraction, grid_for }
 import ./problem { max_coefficient_bits }
-import ./table { Point, Table, secant, width }
-
-// The slopes that are asked for. An end with none is free, and has a second derivative of zero.
-pub data Ends { start: Fraction?, end: Fraction? }
+import ./table { Ends, Point, Table, secant, width }
 
 // One point's equation: before · slopes[i - 1] + 2 · slopes[i] + after · slopes[i + 1] = total.
 data Equation { before: Fraction = "0", after: Fraction = "0", total: Fraction }
 
-// Returns the coefficients of each side in turn.
+// Returns the coefficients of each side in turn. An end with no slope is free, and has a second
+// derivative of zero.
 pub fn coefficients_for(table: Table, ends: Ends, tolerance: Fraction) -> List<Fraction> {
   sides = table.sides()
   var coefficients = List<Fraction>()

@@ -9,6 +9,9 @@ import ./ratio { Ratio }
 
 pub data Point { x: Fraction, y: Fraction }
 
+// The slopes that are asked for at a table's lowest and highest x.
+pub data Ends { start: Fraction?, end: Fraction? }
+
 pub type Table { pub readonly points: List<Point> }
   claim is_table(@points)
 
