@@ -106,7 +106,15 @@ pub fn Spline.polyline(points: [(Fraction, Fraction)]) -> Spline fails Problem {
 // Draws a curve with no corners through a table, which is read as `polyline` reads it. Between two
 // neighboring points, it goes from one value to the other without overshooting or turning back.
 // Two points with the same x split the table, and each side is drawn by itself.
-pub fn Spline.shape_keeping(points: [(Fraction, Fraction)]) -> Spline fails Problem {
+//
+// The slopes that are given are met exactly, at the lowest x and the highest. If the curve would
+// then have to overshoot or turn back, the call fails with :turns_back. A slope between zero and
+// three times that of its end's straight line is always accepted.
+pub fn Spline.shape_keeping(
+  points: [(Fraction, Fraction)],
+  start_slope: Fraction? = none,
+  end_slope: Fraction? = none,
+) -> Spline fails Problem {
   spec rows = table.as_read(points)
 
   claim if table.is_accepted(rows) {
@@ -120,7 +128,7 @@ pub fn Spline.shape_keeping(points: [(Fraction, Fraction)]) -> Spline fails Prob
   claim before assemble(_, curve) { shape.keeps_shape(curve, rows) }
   claim if succeeds { shape.keeps_shape(result.curve, rows) }
 
-  drawn = shape.curve(Table.new(points))
+  drawn = shape.curve(Table.new(points), Ends { start: start_slope, end: end_slope })
   prove every merged: Piecewise {
     if merged.is_merged_from(drawn) { shape.keeps_shape(merged, rows) }
   } by {

@@ -17,6 +17,7 @@ pub type Problem =
   | negative_tolerance
   | empty_domain
   | outside_domain(Fraction)
+  | turns_back(Fraction)  // This holds the x at which the stretch starts.
 
 pub data Count { expected: Int, found: Int }
 
@@ -34,6 +35,7 @@ pub Problem is Shown {
       :negative_tolerance => "the tolerance can't be negative"
       :empty_domain => "a curve has to start before it ends"
       :outside_domain(x) => "{x} is outside the curve's domain"
+      :turns_back(x) => "an end slope would make the curve turn back between {x} and the next point"
     }
   }
 }

@@ -2,14 +2,16 @@
 
 part monotony
 
+import big { Integer }
 import ./cubic { go_one_way, is_gentle }
 import ./fraction { Fraction }
 import ./piecewise { Piece, Piecewise }
 import ./polynomial { Polynomial, Tangent }
+import ./problem { Problem }
 import ./ratio { Ratio }
 import ./table {
-  Point, Table, is_inside, is_smooth_but_for_splits, is_split, is_table, line, reached, rises_to,
-  secant, spans, width,
+  Ends, Point, Table, is_inside, is_smooth_but_for_splits, is_split, is_table, line, reached,
+  rises_to, secant, spans, width,
 }
 
 // Says whether this is a cubic through the points, with no corner, that goes one way between them.
@@ -33,13 +35,13 @@ pub spec fn goes_one_way(curve: Piecewise, from: Point, to: Point) -> Bool {
   }
 }
 
-pub fn curve(table: Table) -> Piecewise {
-  claim keeps_shape(result, table.points)
+pub fn curve(table: Table, ends: Ends) -> Piecewise fails Problem {
+  claim if succeeds { keeps_shape(result, table.points) }
 
   points = table.points[..]
-  var pieces = List<Piece>(), leaving: Fraction? = none
+  var pieces = List<Piece>(), leaving = ends.start
   for i in 1..points.size {
-    // `leaving` is the slope at the last point drawn, unless that's the end of a side.
+    // `leaving` is the slope at the last point drawn, unless that's an end with none given.
     invariant is_drawn(pieces, points, i)
     invariant (leaving is not none) == is_inside(points, i - 1)
     invariant if leaving is some(slope) {
@@ -50,16 +52,23 @@ pub fn curve(table: Table) -> Piecewise {
 
     arriving: Fraction? = if table.is_inner(i) {
       inner_slope(points[i - 1], points[i], points[i + 1])
+    } else if i == points.size - 1 {
+      ends.end
     } else {
       none
     }
 
     spec before = pieces
-    if points[i - 1].x.is_below(points[i].x) {
-      polynomial = between(points[i - 1], points[i], leaving, arriving)
-      pieces.push(Piece { start: points[i - 1].x, polynomial })
+    (from, to) = (points[i - 1], points[i])
+    if from.x.is_below(to.x) {
+      (first, last) = slopes_between(from, to, leaving, arriving)
+
+      // Only a slope that's given can turn the curve back.
+      is_outer = i == 1 or i == points.size - 1
+      if is_outer and not allow_one_way(first, last, secant(from, to)) { fail :turns_back(from.x) }
+      pieces.push(Piece { start: from.x, polynomial: between(from, to, first, last) })
       proof if leaving is some(slope) {
-        same_slopes_meet(before[before.size - 1], pieces[before.size], points[i - 1], slope)
+        same_slopes_meet(before[before.size - 1], pieces[before.size], from, slope)
       }
 
       proof piece_is_drawn(before, pieces, points, i)
@@ -75,33 +84,51 @@ pub fn curve(table: Table) -> Piecewise {
   drawn
 }
 
-// Returns the piece between two neighbors. An inner point has its slope given, and an end has none.
-fn between(from: Point, to: Point, leaving: Fraction?, arriving: Fraction?) -> Polynomial {
+// Returns the slopes at two neighbors, by working out any that isn't known yet.
+fn slopes_between(
+  from: Point,
+  to: Point,
+  leaving: Fraction?,
+  arriving: Fraction?,
+) -> (Fraction, Fraction) {
   require from.x.is_below(to.x)
-  proved require if leaving is some(slope) { is_gentle(slope.value(), line(from, to)) }
-  proved require if arriving is some(slope) { is_gentle(slope.value(), line(from, to)) }
-  claim joins(result, from, to)
-  claim if leaving is some(slope) { has_slope(result, from, slope) }
-  claim if arriving is some(slope) { has_slope(result, to, slope) }
 
   straight = secant(from, to)
-  proof {
-    if leaving is some(slope) {
-      cubic.gentleness_carries_over(slope.value(), slope.value(), line(from, to), straight.value())
-    }
-
-    if arriving is some(slope) {
-      cubic.gentleness_carries_over(slope.value(), slope.value(), line(from, to), straight.value())
-    }
-  }
-
   first = leaving else end_slope(straight, arriving else straight)
   last = arriving else end_slope(straight, leaving else straight)
+  (first, last)
+}
+
+// Says whether the cubic that has these slopes at two points never turns back between them. Its
+// slope is a quadratic with the Bernstein coefficients first, 3 · straight - first - last and last.
+fn allow_one_way(first: Fraction, last: Fraction, straight: Fraction) -> Bool {
+  scale = first.denominator.mul(last.denominator).mul(straight.denominator)
+  (a, b) = (first.numerator_over(scale), last.numerator_over(scale))
+  middle = straight.numerator_over(scale).mul_int(3).sub(a).sub(b)
+  if straight.is_negative() {
+    is_never_negative(a.neg(), middle.neg(), b.neg())
+  } else {
+    is_never_negative(a, middle, b)
+  }
+}
+
+// Says whether the quadratic with these Bernstein coefficients is at least zero over its stretch.
+fn is_never_negative(first: Integer, middle: Integer, last: Integer) -> Bool {
+  first.sign() >= 0
+    and last.sign() >= 0
+    and (middle.sign() >= 0 or middle.mul(middle).compare(first.mul(last)) <= 0)
+}
+
+// Returns the piece between two neighbors.
+fn between(from: Point, to: Point, first: Fraction, last: Fraction) -> Polynomial {
+  require from.x.is_below(to.x)
+  claim joins(result, from, to) and has_slope(result, from, first) and has_slope(result, to, last)
+
   piece = Polynomial.hermite(
     Tangent { x: from.x, y: from.y, slope: first },
     Tangent { x: to.x, y: to.y, slope: last },
   )
-  proof gentle_cubic_joins(piece, from, to, first, last, straight.value())
+  proof gentle_cubic_joins(piece, from, to, first, last, line(from, to))
   piece
 }
 
@@ -160,13 +187,17 @@ fn harmonic_mean(a: Fraction, b: Fraction, g: Fraction, h: Fraction) -> Fraction
 
 // Returns the slope that makes the end's piece a parabola, or zero if that sets off the wrong way.
 fn end_slope(straight: Fraction, neighbor: Fraction) -> Fraction {
-  proved require is_gentle(neighbor.value(), straight.value())
-  claim is_gentle(result.value(), straight.value())
+  spec has_gentle_neighbor = is_gentle(neighbor.value(), straight.value())
+
+  claim if has_gentle_neighbor { is_gentle(result.value(), straight.value()) }
 
   twice = straight.add(straight)
   slope = twice.sub(neighbor)
   if slope.is_negative() != straight.is_negative() { return Fraction.whole(0) }
 
-  proof reflection_is_gentle(slope.value(), twice.value(), straight.value(), neighbor.value())
+  proof if has_gentle_neighbor {
+    reflection_is_gentle(slope.value(), twice.value(), straight.value(), neighbor.value())
+  }
+
   slope
 }

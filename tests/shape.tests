@@ -40,6 +40,95 @@ test "points on a line give the line" {
     == Spline.new(1, ["0", "0", "4", "4"], ["1", "9"])
 }
 
+test "a move starts and ends at rest, and holds still while it pauses" {
+  curve = Spline.shape_keeping([("0", "0"), ("1", "100"), ("2", "100"), ("4", "250")], "0", "0")
+  expect slopes(curve, ["0", "4"]) == ["0", "0"]
+  expect curve.at("1/4") == "125/8" and curve.at("3") == "175"
+  expect curve.restricted("1", "2") == Spline.new(0, ["1", "2"], ["100"])
+  expect curve.joints() == [Joint { at: "1", smoothness: 1 }, Joint { at: "2", smoothness: 1 }]
+}
+
+test "a slope that's given at one end leaves the other slopes as they were" {
+  points: List<(Fraction, Fraction)> = [("0", "0"), ("1", "1"), ("3", "9")]
+  started = Spline.shape_keeping(points, start_slope: "0")
+  expect slopes(started, ["0", "1", "3"]) == ["0", "3/2", "13/2"]
+  expect started.at("1/2") == "5/16" and started.at("2") == "15/4"
+
+  ended = Spline.shape_keeping(points, end_slope: "5")
+  expect slopes(ended, ["0", "1", "3"]) == ["1/2", "3/2", "5"]
+  expect ended.at("1/2") == "3/8" and ended.at("2") == "33/8"
+}
+
+test "with two points, a slope that's given is the other end's neighbor" {
+  points: List<(Fraction, Fraction)> = [("0", "0"), ("2", "4")]
+  parabola = Spline.shape_keeping(points, start_slope: "0")
+  expect parabola.degree() == 2 and slopes(parabola, ["2"]) == ["4"] and parabola.at("1") == "1"
+
+  steep = Spline.shape_keeping(points, start_slope: "5")
+  expect slopes(steep, ["2"]) == ["0"] and steep.at("1") == "13/4"
+
+  eased = Spline.shape_keeping(points, "0", "0")
+  expect eased.at("1/2") == "5/8" and eased.at("1") == "2"
+}
+
+test "the starting slope is at the lowest x of a falling table" {
+  curve = Spline.shape_keeping([("3", "0"), ("1", "4"), ("0", "0")], "2", "-1")
+  expect slopes(curve, ["0", "1", "3"]) == ["2", "0", "-1"]
+  expect curve.at("1/2") == "9/4" and curve.at("2") == "9/4"
+}
+
+test "the slopes that are given don't apply at a split" {
+  curve =
+    Spline.shape_keeping([("0", "0"), ("1", "1"), ("1", "3"), ("2", "4"), ("3", "7")], "0", "0")
+  expect curve.at("1/2") == "1/4" and slopes(curve.restricted("0", "1"), ["1"]) == ["2"]
+  expect curve.at("1") == "3" and slopes(curve.restricted("1", "3"), ["1"]) == ["1/2"]
+  expect curve.at("3/2") == "27/8" and curve.at("5/2") == "91/16"
+}
+
+test "points on a line give the line if its own slope is given" {
+  curve = Spline.shape_keeping([("0", "1"), ("1", "3"), ("4", "9")], "2", "2")
+  expect curve.degree() == 1 and curve.knots() == ["0", "0", "4", "4"]
+}
+
+// Returns the start of the stretch that the slopes are refused for, or none if they're accepted.
+fn turns_back_after(
+  points: [(Fraction, Fraction)],
+  start_slope: Fraction? = none,
+  end_slope: Fraction? = none,
+) -> Fraction? {
+  _ = Spline.shape_keeping(points, start_slope, end_slope) catch :turns_back(x) { return x }
+  none
+}
+
+test "a slope is refused if it points against its line, leaves a level one or is too steep" {
+  points: List<(Fraction, Fraction)> = [("0", "0"), ("1", "1"), ("2", "1"), ("3", "1")]
+  expect turns_back_after(points, start_slope: "-0.000001") == "0"
+  expect turns_back_after(points, end_slope: "0.000001") == "2"
+  expect turns_back_after(points, end_slope: "-0.000001") == "2"
+  expect turns_back_after(points, start_slope: "3.000001") == "0"
+  expect slopes(Spline.shape_keeping(points, start_slope: "3"), ["0"]) == ["3"]
+}
+
+test "a slope of over three times its line's is kept if the curve only comes to rest" {
+  points: List<(Fraction, Fraction)> = [("0", "0"), ("1", "-1"), ("2", "-2")]
+  curve = Spline.shape_keeping(points, "-4", "-4")
+  expect slopes(curve, ["0", "2/3", "1", "4/3", "2"]) == ["-4", "0", "-1", "0", "-4"]
+  expect turns_back_after(points, "-4.000001", "-4") == "0"
+  expect turns_back_after(points, "-4", "-4.000001") == "1"
+}
+
+test "a bad table is reported first, then the start, then the end, and then an overflow" {
+  expect Spline.shape_keeping(tables.level(["0", "2", "1", "3"]), "1") fails :out_of_order(_)
+
+  points = tables.level(["0", "1", "2"])
+  expect turns_back_after(points, "1", "1") == "0"
+
+  tiny = Fraction.whole(1).div(model.power_of_two(1024))
+  rising: List<(Fraction, Fraction)> = [("0", "0"), ("1", "1"), ("2", "2")]
+  expect turns_back_after(rising, tiny, "-1") == "1"
+  expect Spline.shape_keeping(rising, tiny) fails :overflow(1)
+}
+
 test "a curve overflows if a coefficient does, though its points fit" {
   tiny = Fraction.whole(1).div(model.power_of_two(1023))
   expect Spline.shape_keeping([("0", "0"), ("1", tiny), ("2", "1")]) fails :overflow(1)
