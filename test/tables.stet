@@ -45,10 +45,12 @@ fn main() -> u8 {
   for run in [Int.max_value(), 3] {
     points = readings(run)
     shape = timed("shape_keeping", () => Spline.shape_keeping(points))
+    at_rest = timed("with slopes", () => Spline.shape_keeping(points, "0", "0"))
     fitted = timed("smoothest", () => Spline.smoothest(points, tolerance))
     _ = timed("integral", () => fitted.spline.integral())
 
     is_right = largest_miss(shape, points).is_zero()
+      and largest_miss(at_rest, points).is_zero()
       and largest_miss(fitted.spline, points) == fitted.miss
       and fitted.miss.is_at_most(tolerance)
     if not is_right {

@@ -135,11 +135,15 @@ test "a curve overflows if a coefficient does, though its points fit" {
 }
 
 // The slopes of a table with no split, by the rule in NOTES.md.
-fn expected_slopes(points: [(Fraction, Fraction)]) -> List<Fraction> {
+fn expected_slopes(
+  points: [(Fraction, Fraction)],
+  start_slope: Fraction? = none,
+  end_slope: Fraction? = none,
+) -> List<Fraction> {
   last = points.size - 1
   widths = List.filled_by(last, i => points[i + 1].0.sub(points[i].0))
   lines = List.filled_by(last, i => points[i + 1].1.sub(points[i].1).div(widths[i]))
-  if last == 1 { return [lines[0], lines[0]] }
+  if last == 1 and start_slope is none and end_slope is none { return [lines[0], lines[0]] }
 
   var found = List.filled(points.size, Fraction.whole(0))
   for i in 1..last {
@@ -148,7 +152,10 @@ fn expected_slopes(points: [(Fraction, Fraction)]) -> List<Fraction> {
     found[i] = g.add(h).mul("3").div(g.add(h.mul("2")).div(a).add(g.mul("2").add(h).div(b)))
   }
 
+  if start_slope is some(slope) { found[0] = slope }
+  if end_slope is some(slope) { found[last] = slope }
   for (end, neighbor, line) in [(0, 1, 0), (last, last - 1, last - 1)] {
+    if (if end == 0 { start_slope } else { end_slope }) is not none { continue }
     slope = lines[line].mul("2").sub(found[neighbor])
     if slope.is_negative() == lines[line].is_negative() { found[end] = slope }
   }
@@ -156,16 +163,17 @@ fn expected_slopes(points: [(Fraction, Fraction)]) -> List<Fraction> {
   found
 }
 
-test "each side has its points' values and slopes, in the simplest form" (sides: [Side; 3]) {
-  parts = tables.in_a_row(sides)
+fn expect_drawn_through(
+  curve: Spline,
+  parts: [List<(Fraction, Fraction)>],
+  expected: [List<Fraction>],
+) {
   points = parts.flat_map(part => part)
-  curve = Spline.shape_keeping(points)
   expect curve.degree() <= 3 and model.is_simplest(curve) and model.is_consistent(curve)
-  expect Spline.shape_keeping(points.reversed()) == curve
   expect curve.joints().all(joint => points.any(((x, _)) => x == joint.at))
 
-  for part in parts {
-    for i, slope in expected_slopes(part) {
+  for k, part in parts {
+    for i, slope in expected[k] {
       expect tables.derivative(curve, 0, part, i) == part[i].1
       expect tables.derivative(curve, 1, part, i) == slope
       if i > 0 {
@@ -173,6 +181,14 @@ test "each side has its points' values and slopes, in the simplest form" (sides:
       }
     }
   }
+}
+
+test "each side has its points' values and slopes, in the simplest form" (sides: [Side; 3]) {
+  parts = tables.in_a_row(sides)
+  points = parts.flat_map(part => part)
+  curve = Spline.shape_keeping(points)
+  expect_drawn_through(curve, parts, parts.map(part => expected_slopes(part)))
+  expect Spline.shape_keeping(points.reversed()) == curve
 }
 
 test "the curve never turns back between two points" (side: Side) {
@@ -188,4 +204,74 @@ test "the curve never turns back between two points" (side: Side) {
       reached = value
     }
   }
+}
+
+// Says whether the cubic with these slopes at two points turns back, by finding its slope's
+// extreme.
+fn would_turn_back(stretch: [(Fraction, Fraction)], first: Fraction, last: Fraction) -> Bool {
+  // At a share t of the way, the slope is first + b·t + a·t².
+  line = line_of(stretch)
+  a = first.add(last).sub(line.mul("2")).mul("3")
+  b = last.sub(first).sub(a)
+  var extremes = [first, last].list()
+  if not a.is_zero() {
+    t = b.div(a.mul("-2"))
+    if t.is_positive() and t.is_below("1") { extremes.push(first.add(b.add(a.mul(t)).mul(t))) }
+  }
+
+  extremes.any(slope => slope.is_positive()) and extremes.any(slope => slope.is_negative())
+}
+
+fn line_of(stretch: [(Fraction, Fraction)]) -> Fraction {
+  stretch[1].1.sub(stretch[0].1).div(stretch[1].0.sub(stretch[0].0))
+}
+
+test "two slopes are refused just where their cubic would turn back" {
+  points: List<(Fraction, Fraction)> = [("1", "2"), ("4", each("5", "2", "-1"))]
+  for p in -21..=21 {
+    for q in -21..=21 {
+      (first, last) = (Fraction.new(p, 5), Fraction.new(q, 5))
+      expect (turns_back_after(points, first, last) == "1") == would_turn_back(points, first, last)
+    }
+  }
+}
+
+type Quarters = Int where -2 <= it <= 18
+
+// Returns a slope as a multiple of its line's, or of 1 if that's level.
+fn slope_for(stretch: [(Fraction, Fraction)], quarters: Quarters) -> Fraction {
+  line = line_of(stretch)
+  Fraction.new(quarters, 4).mul(if line.is_zero() { "1" } else { line })
+}
+
+test "a curve has the end slopes that are given, unless it would turn back" (
+  sides: [Side; 3],
+  start: Quarters?,
+  end: Quarters?,
+) {
+  parts = tables.in_a_row(sides)[..each(1, 3)]
+  points = parts.flat_map(part => part)
+  start_slope = start.map(quarters => slope_for(points[..2], quarters))
+  end_slope = end.map(quarters => slope_for(points[points.size - 2..], quarters))
+  expected = List.filled_by(
+    parts.size,
+    k => expected_slopes(
+      parts[k],
+      if k == 0 { start_slope } else { none },
+      if k == parts.size - 1 { end_slope } else { none },
+    ),
+  )
+
+  for k, part in parts {
+    for i in 1..part.size {
+      if would_turn_back(part[i - 1..=i], expected[k][i - 1], expected[k][i]) {
+        expect turns_back_after(points, start_slope, end_slope) == part[i - 1].0
+        return
+      }
+    }
+  }
+
+  curve = Spline.shape_keeping(points, start_slope, end_slope)
+  expect_drawn_through(curve, parts, expected)
+  expect Spline.shape_keeping(points.reversed(), start_slope, end_slope) == curve
 }
