@@ -116,9 +116,12 @@ pub fn Spline.shape_keeping(
   end_slope: Fraction? = none,
 ) -> Spline fails Problem {
   spec rows = table.as_read(points)
+  spec ends = Ends { start: start_slope, end: end_slope }
 
   claim if table.is_accepted(rows) {
-    succeeds or (fails :overflow(_) and assemble failed _)
+    succeeds
+      or (fails :overflow(_) and assemble failed _)
+      or (fails :turns_back(x) and shape.has_risky_slope(rows, ends, x))
   } else if fails :overflow(index) {
     table.has_long_y(rows, index)
   } else {
@@ -126,7 +129,9 @@ pub fn Spline.shape_keeping(
   }
 
   claim before assemble(_, curve) { shape.keeps_shape(curve, rows) }
+  claim before assemble(_, curve) { shape.has_end_slopes(curve, rows, ends) }
   claim if succeeds { shape.keeps_shape(result.curve, rows) }
+  claim if succeeds { shape.has_end_slopes(result.curve, rows, ends) }
 
   drawn = shape.curve(Table.new(points), Ends { start: start_slope, end: end_slope })
   prove every merged: Piecewise {

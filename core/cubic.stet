@@ -42,6 +42,26 @@ pub spec fn is_gentle(slope: Ratio, line: Ratio) -> Bool {
   0 <= own <= most or most <= own <= 0
 }
 
+// Says whether the quadratic with these Bernstein coefficients is at least zero over its stretch.
+pub spec fn stays_up(first: Int, middle: Int, last: Int) -> Bool {
+  first >= 0 and last >= 0 and (middle >= 0 or middle * middle <= first * last)
+}
+
+spec fn whole_slopes_suit(first: Int, last: Int, line: Int) -> Bool {
+  middle = 3 * line - first - last
+  if line < 0 { stays_up(-first, -middle, -last) } else { stays_up(first, middle, last) }
+}
+
+// Says whether a cubic with these slopes at the ends of a line keeps to that line's direction.
+pub spec fn slopes_suit(first: Ratio, last: Ratio, line: Ratio) -> Bool {
+  opaque
+  whole_slopes_suit(
+    first.top * last.bottom * line.bottom,
+    last.top * first.bottom * line.bottom,
+    line.top * first.bottom * last.bottom,
+  )
+}
+
 // Says whether the line through (x0, y0) and (x1, y1) has this slope.
 pub spec fn is_secant(line: Ratio, x0: Ratio, y0: Ratio, x1: Ratio, y1: Ratio) -> Bool {
   line.times(x1.minus(x0)).same(y1.minus(y0))
@@ -56,17 +76,19 @@ pub spec fn go_one_way(a: Ratio, b: Ratio, c: Ratio, d: Ratio) -> Bool {
 
 // The slope is a quadratic with the Bernstein coefficients first, middle and last.
 proof fn quadratic_keeps_sign(first: Int, middle: Int, last: Int, n: Int, d: Int) {
-  require first >= 0, last >= 0, first + middle >= 0, last + middle >= 0, n >= 0, d >= 0
+  require stays_up(first, middle, last), n >= 0, d >= 0
   claim first * d * d + 2 * middle * n * d + last * n * n >= 0
 
-  least = min(first, last)
-
-  // It's the sum of these four products.
-  proof {
-    mul_nonnegative(first - least, d * d)
-    mul_nonnegative(last - least, n * n)
-    mul_nonnegative(2 * (middle + least), n * d)
-    mul_nonnegative(least, (d - n) * (d - n))
+  if middle >= 0 {
+    mul_nonnegative(first, d * d)
+    mul_nonnegative(middle, n * d)
+    mul_nonnegative(last, n * n)
+  } else {
+    // Times `first`, it's the sum of these two products.
+    prove first > 0
+    mul_nonnegative(first * last - middle * middle, n * n)
+    prove (first * d + middle * n) * (first * d + middle * n) >= 0
+    prove first * (first * d * d + 2 * middle * n * d + last * n * n) >= 0
   }
 }
 
@@ -75,7 +97,7 @@ proof fn whole_slope_keeps_sign(k1: Int, k2: Int, k3: Int, a: Int, b: Int, x: In
   spec last = k1 + 2 * k2 * b + 3 * k3 * b * b
   spec middle = k1 + k2 * (a + b) + 3 * k3 * a * b
 
-  require a < b, a <= x <= b, first >= 0, last >= 0, first + middle >= 0, last + middle >= 0
+  require a < b, a <= x <= b, stays_up(first, middle, last)
 
   claim k1 + 2 * k2 * x + 3 * k3 * x * x >= 0
 
@@ -84,16 +106,17 @@ proof fn whole_slope_keeps_sign(k1: Int, k2: Int, k3: Int, a: Int, b: Int, x: In
 
 // By Simpson's rule, a cubic's rise is a weighted sum of three of its slopes.
 proof fn whole_cubic_rises(k1: Int, k2: Int, k3: Int, a: Int, b: Int, u: Int, v: Int) {
+  spec first = k1 + 2 * k2 * a + 3 * k3 * a * a
+  spec last = k1 + 2 * k2 * b + 3 * k3 * b * b
   spec line = k1 + k2 * (a + b) + k3 * (a * a + a * b + b * b)
 
-  require a < b, a <= u <= v <= b
-  require 0 <= k1 + 2 * k2 * a + 3 * k3 * a * a <= 3 * line
-  require 0 <= k1 + 2 * k2 * b + 3 * k3 * b * b <= 3 * line
+  require a < b, a <= u <= v <= b, stays_up(first, 3 * line - first - last, last)
 
   claim k1 * u + k2 * u * u + k3 * u * u * u <= k1 * v + k2 * v * v + k3 * v * v * v
 
   whole_slope_keeps_sign(k1, k2, k3, a, b, u)
   whole_slope_keeps_sign(k1, k2, k3, a, b, v)
+  scale_keeps_sign(first, 3 * line - first - last, last, 4)
   whole_slope_keeps_sign(4 * k1, 2 * k2, k3, 2 * a, 2 * b, u + v)
   mul_nonnegative(v - u, k1 + k2 * (u + v) + k3 * (u * u + u * v + v * v))
 }
@@ -111,6 +134,92 @@ pub proof fn gentleness_carries_over(
 ) {
   require slope.same(like_slope), line.same(like_line), is_gentle(slope, line)
   claim is_gentle(like_slope, like_line)
+}
+
+proof fn scale_keeps_sign(first: Int, middle: Int, last: Int, scale: Int) {
+  require scale > 0
+  claim stays_up(first * scale, middle * scale, last * scale) == stays_up(first, middle, last)
+
+  gap = first * last - middle * middle
+  prove (gap * (scale * scale) >= 0) == (gap >= 0)
+}
+
+proof fn scale_keeps_suiting(first: Int, last: Int, line: Int, scale: Int) {
+  require scale > 0
+  claim whole_slopes_suit(first * scale, last * scale, line * scale)
+    == whole_slopes_suit(first, last, line)
+
+  middle = 3 * line - first - last
+  scale_keeps_sign(first, middle, last, scale)
+  scale_keeps_sign(-first, -middle, -last, scale)
+}
+
+// The three slopes can be written over any common denominator.
+pub proof fn suiting_over_one_bottom(
+  first: Ratio,
+  last: Ratio,
+  line: Ratio,
+  first_top: Int,
+  last_top: Int,
+  line_top: Int,
+  bottom: Int,
+) {
+  require bottom > 0, first_top * first.bottom == first.top * bottom
+  require last_top * last.bottom == last.top * bottom, line_top * line.bottom == line.top * bottom
+  claim slopes_suit(first, last, line) == whole_slopes_suit(first_top, last_top, line_top)
+
+  own = first.bottom * last.bottom * line.bottom
+  a = first.top * last.bottom * line.bottom
+  b = last.top * first.bottom * line.bottom
+  c = line.top * first.bottom * last.bottom
+  prove a * bottom == first_top * own
+    and b * bottom == last_top * own
+    and c * bottom == line_top * own
+  scale_keeps_suiting(a, b, c, bottom)
+  scale_keeps_suiting(first_top, last_top, line_top, own)
+}
+
+pub proof fn suiting_carries_over(
+  first: Ratio,
+  last: Ratio,
+  line: Ratio,
+  like_first: Ratio,
+  like_last: Ratio,
+  like_line: Ratio,
+) {
+  require first.same(like_first), last.same(like_last), line.same(like_line)
+  claim slopes_suit(first, last, line) == slopes_suit(like_first, like_last, like_line)
+
+  suiting_over_one_bottom(
+    like_first,
+    like_last,
+    like_line,
+    first.top * last.bottom * line.bottom,
+    last.top * first.bottom * line.bottom,
+    line.top * first.bottom * last.bottom,
+    first.bottom * last.bottom * line.bottom,
+  )
+}
+
+proof fn gentle_quadratic_stays_up(first: Int, middle: Int, last: Int) {
+  require first >= 0, last >= 0, first + middle >= 0, last + middle >= 0
+  claim stays_up(first, middle, last)
+}
+
+pub proof fn gentle_slopes_suit(first: Ratio, last: Ratio, line: Ratio) {
+  require is_gentle(first, line), is_gentle(last, line)
+  claim slopes_suit(first, last, line)
+
+  a = first.top * last.bottom * line.bottom
+  b = last.top * first.bottom * line.bottom
+  c = line.top * first.bottom * last.bottom
+  prove 0 <= a <= 3 * c or 3 * c <= a <= 0
+  prove 0 <= b <= 3 * c or 3 * c <= b <= 0
+  if c < 0 {
+    gentle_quadratic_stays_up(-a, a + b - 3 * c, -b)
+  } else {
+    gentle_quadratic_stays_up(a, 3 * c - a - b, b)
+  }
 }
 
 pub proof fn secant_carries_over(
@@ -177,18 +286,13 @@ proof fn order_over_one_bottom(a: Ratio, b: Ratio) {
   claim a.at_most(b) == (a.top <= b.top)
 }
 
-proof fn gentleness_over_one_bottom(slope: Ratio, line: Ratio) {
-  require slope.bottom == line.bottom, is_gentle(slope, line)
-  claim 0 <= slope.top <= 3 * line.top or 3 * line.top <= slope.top <= 0
-}
-
 proof fn follows_chord(cubic: Formula, from: Ratio, to: Ratio, u: Ratio, v: Ratio) {
   spec d = from.bottom
   spec line = chord(cubic, from.top, to.top, d)
 
   require cubic.terms.size == 4, to.bottom == d, u.bottom == d, v.bottom == d
   require from.top < to.top, from.top <= u.top <= v.top <= to.top
-  require is_gentle(cubic.slope(from), line), is_gentle(cubic.slope(to), line)
+  require slopes_suit(cubic.slope(from), cubic.slope(to), line)
 
   claim if line.top >= 0 {
     cubic.value(u).at_most(cubic.value(v))
@@ -200,8 +304,8 @@ proof fn follows_chord(cubic: Formula, from: Ratio, to: Ratio, u: Ratio, v: Rati
   written_out(cubic, to)
   written_out(cubic, u)
   written_out(cubic, v)
-  gentleness_over_one_bottom(cubic.slope(from), line)
-  gentleness_over_one_bottom(cubic.slope(to), line)
+  (first, last) = (cubic.slope(from), cubic.slope(to))
+  suiting_over_one_bottom(first, last, line, first.top, last.top, line.top, line.bottom)
   k1 = cubic.term(1) * d * d
   k2 = cubic.term(2) * d
   k3 = cubic.term(3)
@@ -224,8 +328,8 @@ spec fn expanded(x: Ratio, factor: Int) -> Ratio {
   Ratio { top: x.top * factor, bottom: x.bottom * factor }
 }
 
-// A cubic whose slopes at two points are gentle never turns back between them (Fritsch and Carlson,
-// 1980).
+// A cubic whose slopes at two points suit their line never turns back between them (Fritsch and
+// Carlson, 1980).
 pub proof fn never_turns_back(
   cubic: Formula,
   x0: Ratio,
@@ -239,7 +343,7 @@ pub proof fn never_turns_back(
   v: Ratio,
 ) {
   require cubic.terms.size == 4, touches(cubic, x0, y0, first), touches(cubic, x1, y1, last)
-  require is_secant(line, x0, y0, x1, y1), is_gentle(first, line), is_gentle(last, line)
+  require is_secant(line, x0, y0, x1, y1), slopes_suit(first, last, line)
   require not x1.at_most(x0), x0.at_most(u), u.at_most(v), v.at_most(x1)
   claim go_one_way(y0, cubic.value(u), cubic.value(v), y1)
 
@@ -256,8 +360,7 @@ pub proof fn never_turns_back(
   own = chord(cubic, from.top, to.top, from.bottom)
   chord_is_secant(cubic, from, to)
   secant_carries_over(line, x0, y0, x1, y1, own, from, cubic.value(from), to, cubic.value(to))
-  gentleness_carries_over(first, cubic.slope(from), line, own)
-  gentleness_carries_over(last, cubic.slope(to), line, own)
+  suiting_carries_over(first, last, line, cubic.slope(from), cubic.slope(to), own)
   follows_chord(cubic, from, to, from, near)
   follows_chord(cubic, from, to, near, far)
   follows_chord(cubic, from, to, far, to)

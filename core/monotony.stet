@@ -151,6 +151,23 @@ proof fn drawing_keeps_shape(curve: Piecewise, points: [Point]) {
   }
 }
 
+proof fn drawing_has_end_slopes(curve: Piecewise, points: [Point], ends: Ends) {
+  spec pieces = curve.pieces
+  spec last = points.size - 1
+
+  require is_table(points), is_drawn(pieces, points, points.size), curve.end == points[last].x
+  require if ends.start is some(slope) { has_slope(pieces[0].polynomial, points[0], slope) }
+  require if ends.end is some(slope) {
+    has_slope(pieces[pieces.size - 1].polynomial, points[last], slope)
+  }
+
+  claim has_end_slopes(curve, points, ends)
+
+  prove rises_to(points, 1) and has_piece(pieces, curve.end.value(), points, 1)
+  piecewise.piece_holds(pieces, 0, :after, points[0].x.value())
+  piecewise.piece_holds(pieces, pieces.size - 1, :after, points[last].x.value())
+}
+
 // Merging its pieces doesn't change a curve's shape.
 pub proof fn shape_carries_over(curve: Piecewise, like: Piecewise, points: [Point]) {
   require like.is_merged_from(curve), keeps_shape(curve, points)
@@ -162,19 +179,10 @@ pub proof fn shape_carries_over(curve: Piecewise, like: Piecewise, points: [Poin
   prove every i in 1..points.size { goes_one_way(like, points[i - 1], points[i]) }
 }
 
-proof fn gentle_cubic_joins(
-  piece: Polynomial,
-  from: Point,
-  to: Point,
-  first: Fraction,
-  last: Fraction,
-  straight: Ratio,
-) {
-  require not to.x.value().at_most(from.x.value()),
-    straight.same(line(from, to)),
-    piece.terms.size <= 4
+proof fn cubic_joins(piece: Polynomial, from: Point, to: Point, first: Fraction, last: Fraction) {
+  require not to.x.value().at_most(from.x.value()), piece.terms.size <= 4
   require has_slope(piece, from, first), has_slope(piece, to, last)
-  require is_gentle(first.value(), straight), is_gentle(last.value(), straight)
+  require slopes_suit(first.value(), last.value(), line(from, to))
   claim joins(piece, from, to)
 
   (x0, y0, x1, y1) = (from.x.value(), from.y.value(), to.x.value(), to.y.value())
@@ -184,8 +192,6 @@ proof fn gentle_cubic_joins(
   }
 
   cubic.same_values_touch(piece.formula(), whole, x0, y0, first.value())
-  cubic.gentleness_carries_over(first.value(), first.value(), straight, line(from, to))
-  cubic.gentleness_carries_over(last.value(), last.value(), straight, line(from, to))
 
   prove every u: Ratio {
     every v: Ratio {
