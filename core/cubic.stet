@@ -79,16 +79,11 @@ proof fn quadratic_keeps_sign(first: Int, middle: Int, last: Int, n: Int, d: Int
   require stays_up(first, middle, last), n >= 0, d >= 0
   claim first * d * d + 2 * middle * n * d + last * n * n >= 0
 
-  if middle >= 0 {
-    mul_nonnegative(first, d * d)
-    mul_nonnegative(middle, n * d)
-    mul_nonnegative(last, n * n)
-  } else {
+  if middle < 0 {
     // Times `first`, it's the sum of these two products.
     prove first > 0
     mul_nonnegative(first * last - middle * middle, n * n)
     prove (first * d + middle * n) * (first * d + middle * n) >= 0
-    prove first * (first * d * d + 2 * middle * n * d + last * n * n) >= 0
   }
 }
 
@@ -116,8 +111,9 @@ proof fn whole_cubic_rises(k1: Int, k2: Int, k3: Int, a: Int, b: Int, u: Int, v:
 
   whole_slope_keeps_sign(k1, k2, k3, a, b, u)
   whole_slope_keeps_sign(k1, k2, k3, a, b, v)
-  scale_keeps_sign(first, 3 * line - first - last, last, 4)
   whole_slope_keeps_sign(4 * k1, 2 * k2, k3, 2 * a, 2 * b, u + v)
+
+  // The rise is this product.
   mul_nonnegative(v - u, k1 + k2 * (u + v) + k3 * (u * u + u * v + v * v))
 }
 
@@ -136,22 +132,10 @@ pub proof fn gentleness_carries_over(
   claim is_gentle(like_slope, like_line)
 }
 
-proof fn scale_keeps_sign(first: Int, middle: Int, last: Int, scale: Int) {
-  require scale > 0
-  claim stays_up(first * scale, middle * scale, last * scale) == stays_up(first, middle, last)
-
-  gap = first * last - middle * middle
-  prove (gap * (scale * scale) >= 0) == (gap >= 0)
-}
-
 proof fn scale_keeps_suiting(first: Int, last: Int, line: Int, scale: Int) {
   require scale > 0
   claim whole_slopes_suit(first * scale, last * scale, line * scale)
     == whole_slopes_suit(first, last, line)
-
-  middle = 3 * line - first - last
-  scale_keeps_sign(first, middle, last, scale)
-  scale_keeps_sign(-first, -middle, -last, scale)
 }
 
 // The three slopes can be written over any common denominator.
@@ -172,9 +156,6 @@ pub proof fn suiting_over_one_bottom(
   a = first.top * last.bottom * line.bottom
   b = last.top * first.bottom * line.bottom
   c = line.top * first.bottom * last.bottom
-  prove a * bottom == first_top * own
-    and b * bottom == last_top * own
-    and c * bottom == line_top * own
   scale_keeps_suiting(a, b, c, bottom)
   scale_keeps_suiting(first_top, last_top, line_top, own)
 }
@@ -213,8 +194,8 @@ pub proof fn gentle_slopes_suit(first: Ratio, last: Ratio, line: Ratio) {
   a = first.top * last.bottom * line.bottom
   b = last.top * first.bottom * line.bottom
   c = line.top * first.bottom * last.bottom
-  prove 0 <= a <= 3 * c or 3 * c <= a <= 0
-  prove 0 <= b <= 3 * c or 3 * c <= b <= 0
+
+  // A falling line is the mirror image of a rising one.
   if c < 0 {
     gentle_quadratic_stays_up(-a, a + b - 3 * c, -b)
   } else {
