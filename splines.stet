@@ -108,8 +108,8 @@ pub fn Spline.polyline(points: [(Fraction, Fraction)]) -> Spline fails Problem {
 // Two points with the same x split the table, and each side is drawn by itself.
 //
 // The slopes that are given are met exactly, at the lowest x and the highest. If the curve would
-// then have to overshoot or turn back, the call fails with :turns_back. A slope between zero and
-// three times that of its end's straight line is always accepted.
+// then have to overshoot or turn back, the call fails with :turns_back. That never happens if each
+// slope is between zero and three times that of its end's straight line.
 pub fn Spline.shape_keeping(
   points: [(Fraction, Fraction)],
   start_slope: Fraction? = none,
