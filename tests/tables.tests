@@ -42,9 +42,9 @@ pub fn derivative(spline: Spline, order: Int, side: [(Fraction, Fraction)], i: I
 
 pub fn level(xs: [Fraction]) -> List<(Fraction, Fraction)> { xs.map(x => (x, Fraction.whole(0))) }
 
-type Kind = polyline | shape_keeping | smoothest | rounded
+pub type Kind = polyline | shape_keeping | smoothest | rounded
 
-fn Kind.draw(self, points: [(Fraction, Fraction)]) -> Spline {
+pub fn Kind.draw(self, points: [(Fraction, Fraction)]) -> Spline {
   match self {
     :polyline => Spline.polyline(points)
     :shape_keeping => Spline.shape_keeping(points)
@@ -54,7 +54,7 @@ fn Kind.draw(self, points: [(Fraction, Fraction)]) -> Spline {
 }
 
 // Returns what's wrong with a table, or "" if nothing is.
-fn Kind.refusal(self, points: [(Fraction, Fraction)]) -> Text {
+pub fn Kind.refusal(self, points: [(Fraction, Fraction)]) -> Text {
   _ = @draw(points) catch problem { return "{problem}" }
   ""
 }

@@ -1,0 +1,66 @@
+// Neighboring rows that are the same count as one.
+
+import splines { Fraction, Joint, Spline }
+import ./model
+import ./tables { Kind }
+
+test "a move passes smoothly through a waypoint that's entered twice" {
+  points: List<(Fraction, Fraction)> = [
+    ("0", "0"),
+    ("1", "100"),
+    ("1", "100"),
+    ("2", "100"),
+    ("3", "250"),
+  ]
+  move = Spline.smoothest(points, "0", start_slope: "0", end_slope: "0").spline
+  expect move.at("1/2") == "175/4" and move.at("3/2") == "375/4"
+  expect move.derivative().at("1") == "50"
+  expect move.joints() == [Joint { at: "1", smoothness: 2 }, Joint { at: "2", smoothness: 2 }]
+}
+
+test "a row can be repeated any number of times, at the ends too" {
+  var points: List<(Fraction, Fraction)> = [
+    ("0", "0"),
+    ("0", "0"),
+    ("1", "1"),
+    ("1", "1"),
+    ("1", "1"),
+    ("3", "9"),
+    ("3", "9"),
+  ]
+  if each(false, true) { points.reverse() }
+
+  curve = Spline.shape_keeping(points)
+  expect curve.degree() == 2 and curve.knots() == ["0", "0", "0", "1", "3", "3", "3"]
+  expect curve.at("1/2") == "3/8" and curve.at("2") == "15/4"
+
+  lines = Spline.polyline(points)
+  expect lines.knots() == ["0", "0", "1", "3", "3"] and lines.coefficients() == ["0", "1", "9"]
+}
+
+test "both rows of a split can be repeated" {
+  points: List<(Fraction, Fraction)> = [
+    ("0", "0"),
+    ("1", "1"),
+    ("1", "1"),
+    ("1", "3"),
+    ("1", "3"),
+    ("2", "4"),
+    ("3", "7"),
+  ]
+  curve = Spline.shape_keeping(points)
+  expect curve.joints()[0] == Joint { at: "1", smoothness: -1 } and curve.at("1") == "3"
+  expect curve.at("1/2") == "1/2" and curve.at("3/2") == "27/8"
+}
+
+test "a refusal goes by the rows that remain" {
+  kind = each(Kind.all)
+  expect kind.draw([("1", "2"), ("1", "2"), ("1", "2")]) fails :empty_domain
+  expect kind.refusal([("0", "0"), ("1", "1"), ("1", "3"), ("1", "1"), ("2", "4")])
+    == "the knot at 1 is repeated more than degree + 1 times"
+  expect kind.refusal([("0", "0"), ("0", "1"), ("1", "2")])
+    == "the knot at 0 is repeated more than degree + 1 times"
+
+  huge = model.power_of_two(1024)
+  expect kind.draw([("0", "0"), ("0", "0"), ("1", huge), ("2", "1")]) fails :overflow(1)
+}
