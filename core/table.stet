@@ -14,6 +14,8 @@ pub data Ends { start: Fraction?, end: Fraction? }
 
 pub type Table { pub readonly points: List<Point> }
   claim is_table(@points)
+  // A curve may have a corner at a split, so only a real jump may make one.
+  claim every i in 1..@points.size { @points[i] != @points[i - 1] }
 
 // The points are in rising order of x. Two with the same x split the table, and each side of a
 // split has two points or more.

@@ -2,7 +2,24 @@
 
 import splines { Fraction, Joint, Spline }
 import ./model
-import ./tables { Kind }
+import ./tables { Kind, Side }
+
+type Few = Int where 0 <= it <= 3
+
+// The last of these is too long for a coefficient.
+fn height(choice: Few) -> Fraction {
+  if choice == 3 { model.power_of_two(1024) } else { Fraction.whole(choice) }
+}
+
+fn expect_repeats_change_nothing(points: [(Fraction, Fraction)], extra: [Few]) {
+  var repeated = List<(Fraction, Fraction)>()
+  for i, point in points { repeated.grow_by(1 + extra[i], point) }
+  for kind in Kind.all {
+    refusal = kind.refusal(points)
+    expect kind.refusal(repeated) == refusal
+    if refusal == "" { expect kind.draw(repeated) == kind.draw(points) }
+  }
+}
 
 test "a move passes smoothly through a waypoint that's entered twice" {
   points: List<(Fraction, Fraction)> = [
@@ -63,4 +80,20 @@ test "a refusal goes by the rows that remain" {
 
   huge = model.power_of_two(1024)
   expect kind.draw([("0", "0"), ("0", "0"), ("1", huge), ("2", "1")]) fails :overflow(1)
+}
+
+test "entering rows again never changes a curve" (sides: [Side; 3], extra: [Few; 18]) {
+  points = tables.in_a_row(sides).flat_map(part => part)
+  expect_repeats_change_nothing(points, extra)
+  expect_repeats_change_nothing(points.reversed(), extra)
+}
+
+test "entering rows again never changes a refusal" (
+  rows: [(Few, Few); 5],
+  size: Few,
+  extra: [Few; 5],
+) {
+  points = rows[..size + each(1, 2)].map(((x, y)) => (Fraction.whole(x), height(y)))
+  expect_repeats_change_nothing(points, extra)
+  expect_repeats_change_nothing(points.sorted_by(((x, _)) => "{x}"), extra)
 }
