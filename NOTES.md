@@ -1,7 +1,7 @@
 # Notes
 
 ## Open questions
-- **Is refusing right for an end slope that would make a shape-keeping curve overshoot or turn back?** The ticket lets me give any slope, but rule 10 can't hold for one that points against its line, isn't zero on a level line, or is too steep. Changing the slope would break rule 12, so the call fails with `:turns_back`, on just those inputs. A slope that's only too steep could be met by adding a joint between the two points, but here a curve only joins at its points.
+None.
 
 ## Rules that must always hold
 1. At every point, a sum or a product of two curves is exactly the sum or the product of their values.
@@ -16,16 +16,16 @@
 10. Between two neighboring points, a shape-keeping curve goes from one value to the other without overshooting or turning back.
 11. Except at a split, neither kind has a corner, and the smoothest has no jump in its second derivative.
 12. A shape-keeping curve that I get back has exactly the end slopes that I gave.
+13. Entering a row again, next to itself, never changes the curve or the refusal that I get.
 
 ## Other rules
 - A curve has no value outside its domain, and is never extrapolated.
 - Knots needn't be repeated at the ends, and `Spline.new` and `with_knots` keep them as given. Every other result has its first and last knots repeated degree + 1 times.
 - No knot may be repeated more than degree + 1 times, whether it's given or inserted.
-- A table can't split at its first or last point, or have three points at one x.
-- A table whose last x is below its first is reversed before anything else. So "start", "earlier" and "later" go by the reversed table, at a split too, and so does the x or the index in a refusal.
-- Two points at one x split a table even if they have the same y, so the curve may have a corner there.
+- Once its doubled rows count as one, a table can't split at its first or last point, or have three points at one x. The index in a refusal counts the rows that remain.
+- A table whose last x is below its first is reversed before it's checked. So "start", "earlier" and "later" go by the reversed table, at a split too, and so does the x or the index in a refusal.
 - A shape-keeping curve's slope at an inner point is 3(g + h) / ((g + 2h)/a + (2g + h)/b), where the lines before and after it have slopes a and b, and widths g and h. It's zero if a and b differ in sign, or either is zero. At an end with no slope given, it's twice the line's slope less the neighbor's, or zero if that has the opposite sign to the line's. If a side has just two points, a slope that's given at one is the neighbor's for the other, and with none given they give their line.
-- A given slope is refused only if the cubic on its stretch would really turn back. Where the stretch's end slopes are p and q times its line's, the cubic is kept if neither is negative, and p + q ≤ 3 or (p + q - 3)² ≤ pq. So it may come to rest on the way. A level line only takes slopes of zero.
+- A given slope is refused only if the cubic on its stretch would really turn back. Where the stretch's end slopes are p and q times its line's, the cubic is kept if neither is negative, and p + q ≤ 3 or (p + q - 3)² ≤ pq. So it may come to rest on the way. No joint is added between two points to meet a slope. A level line only takes slopes of zero.
 - A bad table is reported before a slope that turns back, the first stretch before the last, and both before a coefficient of the curve that overflows.
 - A y that's too long for a coefficient is an `:overflow` with the point's index, even where a tolerance could round it away.
 - With a positive tolerance, the smoothest curve is still exact at both ends of each side of a split, in its value and in its end condition. A side that's a straight line, or has just two points, isn't rounded at all.

@@ -97,7 +97,8 @@ pub fn Spline.new(degree: Size, knots: [Fraction], coefficients: [Fraction]) -> 
 }
 
 // Makes a curve of straight lines through (x, y) points, which are in order of x. They're read in
-// reverse if the last x is below the first. Two points with the same x make a jump.
+// reverse if the last x is below the first. Neighboring points that are the same count as one, and
+// two that only share their x make a jump.
 pub fn Spline.polyline(points: [(Fraction, Fraction)]) -> Spline fails Problem {
   form = Table.new(points).polyline()
   Spline.new(form.degree, form.knots, form.coefficients)
@@ -105,7 +106,7 @@ pub fn Spline.polyline(points: [(Fraction, Fraction)]) -> Spline fails Problem {
 
 // Draws a curve with no corners through a table, which is read as `polyline` reads it. Between two
 // neighboring points, it goes from one value to the other without overshooting or turning back.
-// Two points with the same x split the table, and each side is drawn by itself.
+// A jump splits the table, and each side is drawn by itself.
 //
 // The slopes that are given are met exactly, at the lowest x and the highest. If the curve would
 // then have to overshoot or turn back, the call fails with :turns_back. That never happens if each

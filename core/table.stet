@@ -53,10 +53,11 @@ pub spec fn line(from: Point, to: Point) -> Ratio {
   Ratio { top: rise.top * run.bottom, bottom: rise.bottom * run.top }
 }
 
-// The points in the order that they're read.
+// The points in the order that they're read. Neighboring rows that are the same count as one.
 pub spec fn as_read(rows: [(Fraction, Fraction)]) -> [Point] {
-  points = rows.map(((x, y)) => Point { x, y })
-  is_falling = rows.size > 0 and not rows[0].0.value().at_most(rows[rows.size - 1].0.value())
+  points = rows.map(((x, y)) => Point { x, y }).deduped()
+  is_falling =
+    points.size > 0 and not points[0].x.value().at_most(points[points.size - 1].x.value())
   if is_falling { points.reversed() } else { points }
 }
 
@@ -92,16 +93,17 @@ pub spec fn has_long_y(points: [Point], index: Int) -> Bool {
   0 <= index < points.size and not is_short_enough(points[index].y)
 }
 
-// Reads a table, in reverse if it falls. It's refused just as the B-spline form of its polyline
-// would be.
+// Reads a table without its doubled rows, and in reverse if it falls. It's then refused just as the
+// B-spline form of its polyline would be.
 pub fn Table.new(rows: [(Fraction, Fraction)]) -> Table fails Problem {
   claim succeeds == is_accepted(as_read(rows))
   claim if fails :overflow(index) { has_long_y(as_read(rows), index) }
   claim if succeeds { result.points == as_read(rows) }
 
-  [(first, _), .., (last, _)] = rows else fail :empty_domain
   var points = rows.map(((x, y)) => Point { x, y })
-  if last.is_below(first) { points.reverse() }
+  points.dedup()
+  if points.size < 2 { fail :empty_domain }
+  if points[points.size - 1].x.is_below(points[0].x) { points.reverse() }
 
   check(points)
   Table { points }

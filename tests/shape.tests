@@ -249,7 +249,7 @@ test "a curve has the end slopes that are given, unless it would turn back" (
   start: Quarters?,
   end: Quarters?,
 ) {
-  parts = tables.in_a_row(sides)[..each(1, 3)]
+  parts = tables.in_a_row(sides).first_items(each(1, 3))
   points = parts.flat_map(part => part)
   start_slope = start.map(quarters => slope_for(points[..2], quarters))
   end_slope = end.map(quarters => slope_for(points[points.size - 2..], quarters))

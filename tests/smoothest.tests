@@ -132,7 +132,7 @@ test "each side meets its points and its end conditions, and is smooth" (
   var miss: Fraction = "0"
   for k, part in parts {
     start = if k == 0 { slope_of(first) } else { none }
-    end = if k == 2 { slope_of(last) } else { none }
+    end = if k == parts.size - 1 { slope_of(last) } else { none }
     expect ends_well(curve, part, 0, start) and ends_well(curve, part, part.size - 1, end)
 
     alone = Spline.smoothest(part, tolerance, start, end).spline

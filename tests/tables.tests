@@ -23,13 +23,18 @@ pub fn Side.points(self, start: Fraction) -> List<(Fraction, Fraction)> {
   points
 }
 
-// Returns the points of three sides, each of which starts where the one before it ends.
+// Returns the points of three sides, each of which starts at the x where the one before it ends. If
+// it starts at the same y too, there's no split, and the two are returned as one.
 pub fn in_a_row(sides: [Side; 3]) -> List<List<(Fraction, Fraction)>> {
   var tables = List<List<(Fraction, Fraction)>>(), start: Fraction = "-2"
   for side in sides {
     points = side.points(start)
     start = points[points.size - 1].0
-    tables.push(points)
+    if edit tables.last() is some(before) and before.last() == points.first() {
+      before.extend(points[1..])
+    } else {
+      tables.push(points)
+    }
   }
 
   tables
@@ -41,6 +46,11 @@ pub fn derivative(spline: Spline, order: Int, side: [(Fraction, Fraction)], i: I
 }
 
 pub fn level(xs: [Fraction]) -> List<(Fraction, Fraction)> { xs.map(x => (x, Fraction.whole(0))) }
+
+// No two rows are the same, so each repeat of an x counts.
+fn unlike(xs: [Fraction]) -> List<(Fraction, Fraction)> {
+  List.filled_by(xs.size, i => (xs[i], Fraction.whole(i)))
+}
 
 pub type Kind = polyline | shape_keeping | smoothest | rounded
 
@@ -63,14 +73,14 @@ test "a table needs two points or more, in order, with a side on each hand of a 
   kind = each(Kind.all)
   empty = "a curve has to start before it ends"
   expect kind.refusal([]) == empty and kind.refusal(level(["1"])) == empty
-  expect kind.refusal(level(["1", "1"])) == empty
+  expect kind.refusal(level(["1", "1"])) == empty and kind.refusal(unlike(["1", "1"])) == empty
   expect kind.refusal(level(["0", "2", "1", "3"])) == "1 is out of order"
   expect kind.refusal(level(["3", "1", "2", "0"])) == "1 is out of order"
 
   repeated = "the knot at 0 is repeated more than degree + 1 times"
-  expect kind.refusal(level(["0", "0", "1"])) == repeated
-  expect kind.refusal(level(["-1", "0", "0"])) == repeated
-  expect kind.refusal(level(["-1", "0", "0", "0", "1"])) == repeated
+  expect kind.refusal(unlike(["0", "0", "1"])) == repeated
+  expect kind.refusal(unlike(["-1", "0", "0"])) == repeated
+  expect kind.refusal(unlike(["-1", "0", "0", "0", "1"])) == repeated
 }
 
 test "a y that's too long for a polyline is refused" {
@@ -80,13 +90,13 @@ test "a y that's too long for a polyline is refused" {
 }
 
 test "every kind refuses just the tables that a polyline does" (xs: [Few; 5], size: Few) {
-  points = level(xs[..=size].map(x => Fraction.whole(x)))
+  points = unlike(xs[..=size].map(x => Fraction.whole(x)))
   for kind in Kind.all { expect kind.refusal(points) == Kind.polyline.refusal(points) }
 }
 
 test "a table is refused for the same reason as its polyline's knots" (xs: [Few; 6], size: Few) {
   var knots = xs[..size + 2].map(x => Fraction.whole(x))
-  refusal = Kind.polyline.refusal(level(knots))
+  refusal = Kind.polyline.refusal(unlike(knots))
   if xs[size + 1] < xs[0] { knots.reverse() }
 
   ys = knots.map(_ => Fraction.whole(0))
