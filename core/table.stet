@@ -61,6 +61,30 @@ pub spec fn as_read(rows: [(Fraction, Fraction)]) -> [Point] {
   if is_falling { points.reversed() } else { points }
 }
 
+// Entering a row again, next to itself, doesn't change the points that are read.
+pub proof fn doubling_changes_nothing(
+  before: [(Fraction, Fraction)],
+  row: (Fraction, Fraction),
+  after: [(Fraction, Fraction)],
+) {
+  claim as_read(before + [row, row] + after) == as_read(before + [row] + after)
+
+  spec first = before.map(((x, y)) => Point { x, y })
+  spec rest = after.map(((x, y)) => Point { x, y })
+  spec point = Point { x: row.0, y: row.1 }
+  prove (before + [row, row] + after).map(((x, y)) => Point { x, y })
+    == first + [point, point] + rest
+  prove (before + [row] + after).map(((x, y)) => Point { x, y }) == first + [point] + rest
+  double_is_dropped(first, point, rest)
+}
+
+proof fn double_is_dropped(before: [Point], point: Point, after: [Point]) {
+  decreases after.size
+  claim (before + [point, point] + after).deduped() == (before + [point] + after).deduped()
+
+  if after.size > 0 { double_is_dropped(before, point, after[..after.size - 1]) }
+}
+
 pub spec fn is_accepted(points: [Point]) -> Bool {
   is_table(points) and every point in points { is_short_enough(point.y) }
 }
