@@ -163,3 +163,16 @@ test "a rounded curve is near the exact one everywhere, on any scale" (
     expect error.abs().is_at_most(tolerance.div("100"))
   }
 }
+
+test "the exact curve through 2,000 uneven points overflows without a long wait" {
+  expect Spline.smoothest(uneven(2000), "0") fails :overflow(1)
+}
+
+test "the exact curve through 2,000 uneven points on a cubic is that cubic" {
+  points = uneven(2000).map(((x, _)) => (x, x.mul(x).mul(x)))
+  (last, cube) = points[1999]
+  fitted = Spline.smoothest(points, "0", start_slope: "0", end_slope: last.mul(last).mul("3"))
+  expect last == "1999.341495" and fitted.miss == "0"
+  expect fitted.spline.degree() == 3 and fitted.spline.joints() == []
+  expect fitted.spline.coefficients() == ["0", "0", "0", cube]
+}
