@@ -17,6 +17,7 @@ None.
 11. Except at a split, neither kind has a corner, and the smoothest has no jump in its second derivative.
 12. A shape-keeping curve that I get back has exactly the end slopes that I gave.
 13. Entering a row again, next to itself, never changes the curve or the refusal that I get.
+14. An overflow is only reported if the curve that I asked for, or a y in my table, really has a number that's too long.
 
 ## Other rules
 - A curve has no value outside its domain, and is never extrapolated.

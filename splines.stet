@@ -161,7 +161,7 @@ pub fn Spline.smoothest(
   claim if tolerance.value().top < 0 {
     fails :negative_tolerance
   } else if table.is_accepted(rows) {
-    succeeds or (fails :overflow(_) and assemble failed _)
+    succeeds or (fails :overflow(_) and (assemble failed _ or tolerance.value().top == 0))
   } else if fails :overflow(index) {
     table.has_long_y(rows, index)
   } else {
@@ -209,7 +209,8 @@ pub fn Spline.from_pieces(breaks: [Fraction], polynomials: [List<Fraction>]) -> 
 
 // Every Spline is made here. Each call claims that it only overflows if this fails, and that it
 // only hands this its own result. So no curve along the way can cause an overflow. Only `integral`
-// can find one sooner, as it works out its coefficients, and a table that has too long a y.
+// and the exact `smoothest` can find one sooner, as they work out their coefficients, and a table
+// that has too long a y.
 fn assemble(take form: BSpline, take curve: Piecewise) -> Spline fails Problem {
   spec coefficients = old form.coefficients
 

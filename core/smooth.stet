@@ -3,6 +3,7 @@
 import ./bspline { BSpline }
 import ./fraction { Fraction, repeats }
 import ./piecewise { Piecewise }
+import ./problem { Problem }
 import ./ratio { Ratio }
 import ./solver
 import ./table { Ends, Point, Table, is_inside, is_smooth_but_for_splits, is_split, reached, spans }
@@ -40,11 +41,15 @@ pub spec fn gap(curve: Piecewise, points: [Point], index: Int) -> Ratio {
 }
 
 // Draws the curve, and then measures it at each point, so its miss doesn't rest on the solver.
-pub fn fit(table: Table, ends: Ends, tolerance: Fraction) -> Fit {
+pub fn fit(table: Table, ends: Ends, tolerance: Fraction) -> Fit fails Problem {
   require not tolerance.is_negative()
-  claim is_fit(result.curve, table.points, result.miss.value())
-  claim misses_by(result.curve, table.points, result.miss.value())
-  claim result.miss.value().at_most(tolerance.value())
+  claim if succeeds {
+    is_fit(result.curve, table.points, result.miss.value())
+      and misses_by(result.curve, table.points, result.miss.value())
+      and result.miss.value().at_most(tolerance.value())
+  } else {
+    fails :overflow(_) and tolerance.value().top == 0
+  }
 
   curve = curve_of(table, solver.coefficients_for(table, ends, tolerance))
   miss = largest_miss(table, curve)

@@ -1,9 +1,11 @@
 // Works out the smoothest curve's coefficients, exactly or rounded. No proof rests on them, since
-// the curve that they make is measured afterward.
+// the curve that they make is measured afterward. An overflow that's reported here is only tested.
+
+part exact
 
 import big { Integer }
 import ./fraction { Fraction, grid_for }
-import ./problem { max_coefficient_bits }
+import ./problem { Problem, max_coefficient_bits }
 import ./table { Ends, Point, Table, secant, width }
 
 // One point's equation: before · slopes[i - 1] + 2 · slopes[i] + after · slopes[i + 1] = total.
@@ -11,29 +13,36 @@ data Equation { before: Fraction = "0", after: Fraction = "0", total: Fraction }
 
 // Returns the coefficients of each side in turn. An end with no slope is free, and has a second
 // derivative of zero.
-pub fn coefficients_for(table: Table, ends: Ends, tolerance: Fraction) -> List<Fraction> {
+pub fn coefficients_for(table: Table, ends: Ends, tolerance: Fraction) -> List<Fraction>
+    fails Problem {
+  claim succeeds or (fails :overflow(_) and tolerance.value().top == 0)
+
   sides = table.sides()
-  var coefficients = List<Fraction>()
+  var coefficients = List<Fraction>(), draft = Draft.new(table.points[0].x)
   for i, side in sides {
     var own = Ends { start: none, end: none }
     if i == 0 { own.start = copy ends.start }
     if i == sides.size - 1 { own.end = copy ends.end }
-    coefficients.append(draw_side(side, own, tolerance))
+    coefficients.append(draw_side(side, own, tolerance, edit draft))
   }
 
   coefficients
 }
 
-fn draw_side(side: [Point], ends: Ends, tolerance: Fraction) -> List<Fraction> {
+// The draft only follows the exact curve, and isn't used with a tolerance.
+fn draw_side(side: [Point], ends: Ends, tolerance: Fraction, edit draft: Draft) -> List<Fraction>
+    fails Problem {
   lines = List.filled_by(side.size - 1, i => secant(side[i], side[i + 1]))
   asked = lines + [ends.start else lines[0], ends.end else lines[0]]
 
-  // Rounding would only put joints in a straight line.
+  // A straight line is one piece from end to end, and rounding would only put joints in it.
   if asked.all(slope => slope == lines[0]) {
+    if tolerance.is_zero() { _ = draft.add_side([side[0], side[side.size - 1]], ends) }
     return with_slopes(side, List.filled(side.size, lines[0]))
   }
 
-  if tolerance.is_zero() or side.size == 2 { return with_slopes(side, solve(side, ends, none)) }
+  if tolerance.is_zero() { return with_slopes(side, draft.add_side(side, ends)) }
+  if side.size == 2 { return with_slopes(side, first_slopes(side, ends)) }
 
   // No slope is over 3 times the steepest that's asked for. So the solver's are off by at most
   // 3 · (1 + steepest) steps of its grid, and a coefficient by at most that times the side's width.
@@ -78,10 +87,10 @@ fn rounded_side(
   coefficients
 }
 
-// Rounds to the grid, if there is one. A grid can be so fine that rounding would bring on an
-// overflow, so a long result is only used if it's shorter than the exact value.
-fn shortened(value: Fraction, grid: Integer?) -> Fraction {
-  nearest = value.nearest_on(grid else return value)
+// Rounds to the grid. A grid can be so fine that rounding would bring on an overflow, so a long
+// result is only used if it's shorter than the exact value.
+fn shortened(value: Fraction, grid: Integer) -> Fraction {
+  nearest = value.nearest_on(grid)
   if nearest.bit_length() < max(value.bit_length(), max_coefficient_bits / 2) {
     nearest
   } else {
@@ -107,8 +116,9 @@ fn equation_at(side: [Point], ends: Ends, i: Int) -> Equation {
   Equation { before, after, total: mean.mul("3") }
 }
 
-// Solves for the slope at each point, by elimination. Each pivot is at least 1.
-fn solve(side: [Point], ends: Ends, grid: Integer?) -> List<Fraction> {
+// Solves for the slope at each point, by elimination, and rounds as it goes. Each pivot is at
+// least 1.
+fn solve(side: [Point], ends: Ends, grid: Integer) -> List<Fraction> {
   // Going forward, each slope is found to be base - share · the next slope.
   var steps = List<(Fraction, Fraction)>(), base: Fraction = "0", share: Fraction = "0"
   for i in 0..side.size {
