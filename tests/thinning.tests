@@ -113,3 +113,23 @@ test "a new coefficient is rounded to a thousandth of the tolerance, if that mak
   short = Spline.new(0, ["0", "1", "2"], ["0", "2/3"])
   expect short.thinned("1").spline.coefficients() == ["1/3"]
 }
+
+fn flicker() -> List<(Fraction, Fraction)> {
+  List.filled_by(4000, i => (Fraction.whole(i), Fraction.whole(i % 2)))
+}
+
+fn expect_thins_to(curve: Spline, tolerance: Fraction, most_knots: Int) {
+  thinned = curve.thinned(tolerance)
+  expect thinned.spline.knots().size <= most_knots and thinned.error.is_at_most(tolerance)
+  for end in [curve.start(), curve.end()] { expect thinned.spline.at(end) == curve.at(end) }
+}
+
+test "a smooth flicker of 4,000 points is thinned without a long wait" {
+  expect_thins_to(Spline.shape_keeping(flicker()), "0.9", most_knots: 30)
+}
+
+test "a zigzag of 4,000 points is thinned without a long wait" {
+  var points = flicker()
+  points[0].1 = "1/2"
+  expect_thins_to(Spline.polyline(points), "0.99999", most_knots: 10)
+}
