@@ -274,15 +274,6 @@ pub fn BSpline.integral(self, initial: Fraction) -> BSpline fails Problem {
 
 pub fn BSpline.end(self) -> Fraction { @knots[@coefficients.size] }
 
-// Returns the coefficients from `first` up to `end`, with the knots that they rest on.
-pub fn BSpline.part(self, first: Int, end: Int) -> BSpline {
-  BSpline {
-    degree: @degree,
-    knots: @knots[first..end + @degree + 1],
-    coefficients: @coefficients[first..end],
-  }
-}
-
 // Returns a piece for each span that isn't empty.
 pub fn BSpline.piecewise(self) -> Piecewise {
   claim result.fits_degree(@degree)
@@ -340,7 +331,7 @@ pub fn BSpline.piecewise(self) -> Piecewise {
 }
 
 // This is de Boor's algorithm, with x left as a variable.
-fn BSpline.polynomial_on(self, span: Int) -> Polynomial {
+pub fn BSpline.polynomial_on(self, span: Int) -> Polynomial {
   claim @is_blend(result, @degree, span)
 
   first = span - @degree

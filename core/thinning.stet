@@ -3,20 +3,14 @@
 import big { Integer }
 import ./bounds
 import ./bspline { BSpline }
+import ./chain { Chain }
 import ./fraction { Fraction, grid_for }
+import ./gauge { Gauge }
 import ./hull { Bounds }
 import ./piecewise { Piecewise }
 import ./ratio { Ratio }
 
 pub data Approximation { curve: Piecewise, error: Fraction }
-
-// What each removal is judged by. It's compared with the original, so errors can't pile up.
-type Goal {
-  original: read Piecewise,
-  tolerance: Fraction,
-  slack: Fraction,  // How far a bound on the error may be above the true error.
-  grid: Integer,    // New coefficients are rounded to multiples of 1 / grid, so they stay short.
-}
 
 // Thins a merged curve, and then bounds the error afresh, so the claims don't rest on the search.
 pub fn thin(original: Piecewise, tolerance: Fraction) -> Approximation {
@@ -29,18 +23,11 @@ pub fn thin(original: Piecewise, tolerance: Fraction) -> Approximation {
   }
 
   slack = tolerance.mul("1/100")
-  curve = if tolerance.is_zero() {
-    original
-  } else {
-    search(Goal { original, tolerance, slack, grid: grid_for(tolerance) })
-  }
+  curve = if tolerance.is_zero() { original } else { search(original, tolerance, slack) }
 
   difference = curve.combined(:sub, original)
-  range = bounds.over(difference, original.start(), original.end, slack)
+  range = bounded_within(difference, tolerance, slack)
   error = range.high.max(range.low.negated())
-
-  // Each piece of the difference has passed this same test, at the last removal that changed it.
-  if tolerance.is_below(error) { panic("each removal kept within the tolerance") }
 
   prove every x: Ratio {
     if x.is_between(original.start().value(), original.end.value()) {
@@ -54,63 +41,76 @@ pub fn thin(original: Piecewise, tolerance: Fraction) -> Approximation {
   Approximation { curve, error }
 }
 
-fn search(goal: Goal) -> Piecewise {
-  var form = BSpline.simplest(goal.original, goal.original.degree())
-  loop {
-    decreases form.knots.size
+// Returns bounds on a thinned curve's error, which are within the tolerance. The gauge can show
+// more than this slack does, so a bound that's just over is tried again with less.
+fn bounded_within(difference: Piecewise, tolerance: Fraction, take slack: Fraction) -> Bounds {
+  claim result.high.value().at_most(tolerance.value())
+  claim result.low.value().negated().at_most(tolerance.value())
+  claim every x: Ratio {
+    if x.is_between(difference.start().value(), difference.end.value()) {
+      result.holds(difference.value(x))
+    }
+  }
 
-    thinner = sweep(form, goal)
-    if thinner.knots.size >= form.knots.size { return form.piecewise() }
-    form = thinner
+  loop {
+    range = bounds.over(difference, difference.start(), difference.end, copy slack)
+    error = range.high.max(range.low.negated())
+    if error.is_at_most(tolerance) { return range }
+    if tolerance.add(slack).is_below(error) { panic("each removal kept within the tolerance") }
+    slack = slack.mul("1/100")
   }
 }
 
-// Tries the knots from left to right, and passes over the one after each that's dropped. So the
-// spans grow evenly from one sweep to the next, and one long span doesn't use up the tolerance.
-fn sweep(form: BSpline, goal: Goal) -> BSpline {
-  degree = form.degree
+// Each removal is compared with the original, so errors can't pile up. New coefficients are rounded
+// to a grid, so they stay short.
+fn search(original: Piecewise, tolerance: Fraction, slack: Fraction) -> Piecewise {
+  grid = grid_for(tolerance)
+  var gauge = Gauge.new(original, tolerance, slack)
+  var chain = Chain.new(BSpline.simplest(original, original.degree()))
+  var due = chain.places()
+  while not due.is_empty() { due = sweep(edit chain, due, edit gauge, grid) }
 
-  // This only reaches as far as a removal has to see, so replacing its end is cheap.
-  var thinner = form.part(0, 0), copied = 0, just_dropped = false
-  for index in degree + 1..form.coefficients.size {
-    if form.knots[index] == form.knots[index + 1] { continue }
+  chain.part(chain.places()).piecewise()
+}
+
+// Tries the knots that are due from left to right, and passes over the one after each that's
+// dropped. So the spans grow evenly from one sweep to the next, and one long span doesn't use up
+// the tolerance. Returns those that are due next time: a knot that had to stay is only tried again
+// once one near it has gone, since a sweep may drop just one knot of thousands.
+fn sweep(edit chain: Chain, due: [Int], edit gauge: Gauge, grid: Integer) -> List<Int> {
+  var waiting = due.reversed(), again = List<Int>(), reached = 0, just_dropped = false
+  while waiting.pop() is some(place) {
+    if place <= reached or not chain.has_joint(place) { continue }
+    reached = place
     if just_dropped {
       just_dropped = false
+      again.push(place)
       continue
     }
 
-    // Dropping a knot changes the coefficients from index - degree - 1 to index at the most,
-    // and so the spans that depend on the coefficients up to `degree` further on each side.
-    reach = min(index + degree + 1, form.coefficients.size)
-    thinner.coefficients.extend(form.coefficients[copied..reach])
-    thinner.knots.extend(form.knots[copied + degree + 1..reach + degree + 1])
-    copied = reach
-
-    knot = index - (copied - thinner.coefficients.size)
-    first = max(knot - 2 * degree - 1, 0)
-    trial = without_knot(thinner.part(first, thinner.coefficients.size), knot - first, goal.grid)
-    if goal.allows(trial.piecewise()) {
-      thinner.coefficients.truncate(first)
-      thinner.coefficients.extend(trial.coefficients)
-      thinner.knots.remove(knot)
+    // Dropping knot i changes the coefficients from i - degree - 1 to i at the most, and so the
+    // spans that depend on the coefficients up to `degree` further on each side.
+    near = chain.around(place, 2 * chain.degree() + 1)
+    knot = near.partition_point(other => other < place)
+    trial = without_knot(chain.part(near), knot, grid)
+    if stays_near(trial, knot - 1, edit gauge) {
+      chain.drop(place, near, trial)
+      again.extend(near[..knot])
+      waiting.extend(near[knot + 1..].reversed())
       just_dropped = true
     }
   }
 
-  thinner.coefficients.extend(form.coefficients[copied..])
-  thinner.knots.extend(form.knots[copied + degree + 1..])
-  thinner
+  again.sorted()
 }
 
-// Says whether a part of a thinner curve is bounded within the tolerance of the original.
-fn Goal.allows(self, part: Piecewise) -> Bool {
-  band = Bounds { low: @tolerance.negated(), high: @tolerance }
-  difference = part.combined(:sub, @original.restricted(part.start(), part.end))
-  for index, piece in difference.pieces {
-    end = difference.end_of(index)
-    if bounds.widened(copy band, piece.polynomial, piece.start, end, @slack) != band {
-      return false
-    }
+// Says whether a part of a thinner curve is bounded within the tolerance of the original. It works
+// outward from the span that lost a knot, which is the likeliest to fail.
+fn stays_near(part: BSpline, middle: Int, edit gauge: Gauge) -> Bool {
+  spans = List.filled_by(part.coefficients.size - part.degree, i => part.degree + i)
+  for span in spans.sorted_by(span => (span - middle).abs()) {
+    (from, to) = (part.knots[span], part.knots[span + 1])
+    if from != to and not gauge.allows(part.polynomial_on(span), from, to) { return false }
   }
 
   true

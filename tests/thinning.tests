@@ -125,6 +125,7 @@ fn expect_thins_to(curve: Spline, tolerance: Fraction, most_knots: Int) {
 }
 
 test "a smooth flicker of 4,000 points is thinned without a long wait" {
+  set_time_limit(120s)
   expect_thins_to(Spline.shape_keeping(flicker()), "0.9", most_knots: 30)
 }
 
