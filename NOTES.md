@@ -33,6 +33,7 @@ None.
 - The smoothest curve is rounded much more finely than the tolerance asks, so it usually misses by under a thousandth of it. If the tolerance is so fine that a rounded number would need 512 bits, the exact one is kept where it's shorter.
 - Bounds on a stretch that ends at a jump cover both sides of it. A curve that's restricted to end at a jump ends with the value before it.
 - A definite integral from a later point to an earlier one changes sign, while bounds and restrictions refuse such a stretch. Bounds may be asked of a single point.
+- Thinning only goes by values, so it may lose a curve's end slopes, a pause or its direction. Rules 9 to 12 are about a curve as it's drawn.
 - Thinning is greedy, and may not find the fewest knots. It never moves or adds a knot, or tries a lower degree. It keeps the values at both ends unless the curve is made of level steps.
 - Thinning rounds the coefficients that it makes, to multiples of a power of ten that's at most a thousandth of the tolerance, unless the exact ones are as short. That counts toward the error.
 - Thinning goes by a bound on the error, which may be above the true error by a hundredth of the tolerance. A bound that's equal to the tolerance is allowed, and a tolerance of zero only simplifies.
