@@ -1,6 +1,7 @@
 // The recipes that README.md shows. Their functions are the same as there.
 
 import splines { Fraction, Spline }
+import ./tables { Kind }
 
 fn is_still_my_move(position: Spline) -> Bool {
   speed = position.derivative()
@@ -32,4 +33,46 @@ test "the check sees each of the three losses by itself" {
   )
   expect not is_still_my_move(move_through([("0", "0"), ("1", "100"), ("2", "101"), ("4", "250")]))
   expect not is_still_my_move(move_through([("0", "0"), ("1", "100"), ("2", "100"), ("4", "99")]))
+}
+
+// Rounds each coefficient to nine decimals, which moves no value by more than half a billionth.
+fn rounded(curve: Spline) -> Spline {
+  short = curve.coefficients().map(c => Fraction.parse(c.to_fixed(9)) else panic("it's a decimal"))
+  Spline.new(curve.degree(), curve.knots(), short)
+}
+
+fn average(curves: [Spline]) -> Spline {
+  var total = rounded(curves[0])
+  for curve in curves[1..] { total = rounded(total.add(curve)) }
+  total.scaled(Fraction.new(1, curves.size))
+}
+
+// Twenty points with six decimals, whose inner x are different for each k.
+fn readings(k: Int) -> List<(Fraction, Fraction)> {
+  List.filled_by(20, i => {
+    shift = if i == 0 or i == 19 { 0 } else { 7919 * i * i * i * k % 499_979 }
+    x = Fraction.new(i * 1_000_000 + shift, 1_000_000)
+    (x, Fraction.new(i * i * 1_000_000 + 104_729 * i * k % 999_983, 1_000_000))
+  })
+}
+
+test "the exact sum of uneven calibrations overflows at the seventh" {
+  var total = Spline.shape_keeping(readings(1))
+  for k in 2..=6 { total = total.add(Spline.shape_keeping(readings(k))) }
+  expect total.add(Spline.shape_keeping(readings(7))) fails :overflow(_)
+}
+
+test "rounding each sum averages many calibrations, to within half a billionth" {
+  kind = each(Kind.all)
+  curves = List.filled_by(15, k => kind.draw(readings(k + 1)))
+  mean = average(curves)
+  for i in 0..=133 {
+    x = Fraction.new(i, 7)
+    var total: Fraction = "0"
+    for curve in curves { total = total.add(curve.at(x)) }
+    expect mean.at(x).sub(total.div("15")).abs().is_at_most("0.0000000005")
+  }
+
+  smoothness = curves[0].joints()[0].smoothness
+  expect mean.joints().all(joint => joint.smoothness >= smoothness)
 }
