@@ -47,7 +47,6 @@ proof fn blossoms_give_value(form: BSpline, curve: Piecewise, x: Ratio) {
   index = piecewise.index_of(curve.pieces, :after, x)
   piece = curve.pieces[index].polynomial.formula()
   span_holds(form, x, form.coefficients.size)
-  piecewise.starts_rise(curve.pieces, index, curve.pieces.size - 1)
   prove not form.knot(span + 1).at_most(curve.pieces[index].start.value())
   prove every i in span - form.degree..span + 1 {
     item(form.coefficients, i).same(piece.blossom(form.window(0, i)))
@@ -67,7 +66,6 @@ proof fn blossoms_give_value(form: BSpline, curve: Piecewise, x: Ratio) {
   prove form.value(x).same(piece.padded(form.degree + 1).value(x))
   prove curve.value(x) == piece.value(x)
   formula.padding_keeps_value(piece, form.degree + 1, x)
-  ratio.same_is_transitive(form.value(x), piece.padded(form.degree + 1).value(x), piece.value(x))
 }
 
 proof fn span_holds(form: BSpline, x: Ratio, count: Int) {

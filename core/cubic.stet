@@ -82,7 +82,7 @@ proof fn quadratic_keeps_sign(first: Int, middle: Int, last: Int, n: Int, d: Int
   if middle < 0 {
     // Times `first`, it's the sum of these two products.
     prove first > 0
-    mul_nonnegative(first * last - middle * middle, n * n)
+    mul_nonnegative(first * last - middle * middle, n * n)  // The first of the two.
     prove (first * d + middle * n) * (first * d + middle * n) >= 0
   }
 }

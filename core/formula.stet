@@ -264,7 +264,6 @@ pub proof fn same_slope_same_change(a: Formula, b: Formula, from: Ratio, to: Rat
   gap = a.minus(b)
   level = Formula { terms: [gap.term(0)], denominator: gap.denominator }
   prove every i in 1..gap.terms.size { gap.terms[i] == 0 } by {
-    prove a.derivative().term(i - 1) == i * a.term(i)
     prove i * a.term(i) * b.denominator == i * b.term(i) * a.denominator
   }
 

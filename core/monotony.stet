@@ -280,7 +280,6 @@ proof fn rising_mean_is_gentle(
   ratio.same_is_both_ways(parts, part.plus(other))
   prove part.at_most(part.plus(other))
   ratio.factor_keeps_order(part, parts, mean)
-  prove mean.times(part).at_most(mean.times(parts))
   ratio.same_is_both_ways(mean.times(parts), weights)
   ratio.same_is_both_ways(weights, span.times(three))
   ratio.same_is_both_ways(part.times(slope), weight)
@@ -301,5 +300,4 @@ proof fn reflection_is_gentle(slope: Ratio, twice: Ratio, straight: Ratio, neigh
 
   ratio.same_is_transitive(slope, twice.minus(neighbor), straight.plus(straight).minus(neighbor))
   ratio.signs_are_same(slope, exact)
-  cubic.gentleness_carries_over(exact, slope, straight, straight)
 }

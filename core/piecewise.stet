@@ -315,6 +315,7 @@ pub fn Piecewise.integral(self, initial: Fraction) -> Piecewise {
       }
     }
 
+    // Each piece so far has the curve's for its slope.
     invariant every k in 0..index { pieces[k].integrates(@pieces[k]) }
     invariant every k in 1..index { pieces[k - 1].meets(pieces[k], 0) }
     invariant if index == 0 {

@@ -126,6 +126,8 @@ fn curve_of(table: Table, take coefficients: List<Fraction>) -> Piecewise {
     } else {
       ratio.same_carries_over(form.knot(3), curve.pieces[0].start.value(), x, x)
       ratio.same_carries_over(form.knot(form.coefficients.size), curve.end.value(), x, x)
+
+      // Each knot at x costs the cubic one derivative.
       prove curve.is_smooth_at(x, 3 - repeats(form.knots, x))
     }
   }

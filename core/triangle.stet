@@ -135,7 +135,6 @@ proof fn neighbors_meet(form: BSpline, before: Int, after: Int, left: Piece, rig
 
   x = form.knot(after)
   run_repeats(form.knots, before + 1, after, x)
-  unfold left.meets(right, form.degree - repeats(form.knots, x))
   if after - before <= form.degree {
     entries_agree(form, before, after, 0)
     piece_is_entry(form, before, left.polynomial)
