@@ -15,8 +15,8 @@ type Draft {
   is_cubic: Bool = false,
 }
 
-// What the equations from point i on come down to: before · slopes[i - 1] + own · slopes[i] =
-// total.
+// What the equations from point i on come down to, which is:
+// before · slopes[i - 1] + own · slopes[i] = total.
 data Rest { before: Integer, own: Integer, total: Integer }
 
 fn Draft.new(start: Fraction) -> Draft { Draft { knots: List.filled(3, start) } }

@@ -21,6 +21,8 @@ fn Request.draw(self, factor: Fraction) -> Spline {
 fn Request.expect_exact_overflows(self, spare: Spare) {
   small = @draw("1")
   longest = @points.map(((_, y)) => y.bit_length()).max() else panic("a table has points")
+
+  // A y's denominator is 1 or 3, and thirds take two more bits.
   below = if @points.all(((_, y)) => y.denominator.to_int() == 1) { 0 } else { 2 }
   huge = power_of_two(1024 - longest - spare)
   for factor in [huge, Fraction.whole(1).div(power_of_two(1024 - below - spare).sub("1"))] {
