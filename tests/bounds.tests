@@ -60,3 +60,9 @@ test "a stretch has to be in order and in the domain, and a slack has to be posi
   expect line.bounds("0", "2") fails :outside_domain(_)
   expect line.bounds("0", "1", "0") fails :slack_not_positive
 }
+
+test "a point outside the domain is reported first, then a backward stretch, and then the slack" {
+  line = Spline.polyline([("0", "0"), ("1", "1")])
+  expect line.bounds("2", "0", "0") fails :outside_domain(x) and x == "2"
+  expect line.bounds("1", "0", "0") fails :out_of_order(x) and x == "0"
+}

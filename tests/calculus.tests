@@ -16,6 +16,11 @@ test "a derivative is that of the B-splines" (sketch: Sketch) {
   }
 }
 
+test "a derivative is refused at the first jump" {
+  expect Spline.new(0, ["0", "1", "2", "3"], ["1", "2", "3"]).derivative() fails :jump(x)
+    and x == "1"
+}
+
 test "an integral starts where it's told, and differentiates to the curve" (sketch: Sketch) {
   spline = sketch.spline()
   integral = spline.integral("5/7")

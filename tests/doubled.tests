@@ -82,6 +82,24 @@ test "a refusal goes by the rows that remain" {
   expect kind.draw([("0", "0"), ("0", "0"), ("1", huge), ("2", "1")]) fails :overflow(1)
 }
 
+test "a table can fall, split and have a doubled row all at once" {
+  var points: List<(Fraction, Fraction)> = [
+    ("4", "9"),
+    ("3", "5"),
+    ("3", "5"),
+    ("2", "4"),
+    ("2", "1"),
+    ("0", "0"),
+  ]
+  curve = Spline.shape_keeping(points, "0", "0")
+  expect curve.at("1") == "1/4" and curve.at("2") == "4"
+  expect curve.at("5/2") == "87/20" and curve.at("7/2") == "36/5"
+  expect Spline.shape_keeping(points, "0", "-1") fails :turns_back(x) and x == "3"
+
+  points[0].1 = model.power_of_two(1024)
+  expect each(Kind.all).draw(points) fails :overflow(4)
+}
+
 test "entering rows again never changes a curve" (sides: [Side; 3], extra: [Few; 18]) {
   points = tables.in_a_row(sides).flat_map(part => part)
   expect_repeats_change_nothing(points, extra)

@@ -82,3 +82,11 @@ test "straight sides only overflow as cubics if another side bends" {
   expect Spline.smoothest(lines, "0").spline == Spline.polyline(lines)
   expect Spline.smoothest(lines, "0", end_slope: "0") fails :overflow(1)
 }
+
+test "a parabola that fits is returned, though it would overflow as a cubic" {
+  tiny = Fraction.whole(1).div(power_of_two(1023))
+  points: List<(Fraction, Fraction)> = [("0", "0"), ("1", tiny)]
+  parabola = Spline.smoothest(points, "0", start_slope: "0", end_slope: tiny.mul("2")).spline
+  expect parabola.degree() == 2 and parabola.coefficients() == ["0", "0", tiny]
+  expect Spline.smoothest(points, "0", start_slope: "0") fails :overflow(2)
+}

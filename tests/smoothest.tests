@@ -69,8 +69,37 @@ test "points on a line give the line, whatever the tolerance" {
     == Spline.polyline([("0", "0"), ("7", "1")])
 }
 
+test "three points with free ends are rounded so that both ends stay free" {
+  fitted = Spline.smoothest([("0", "0"), ("1", "1/7"), ("3", "2")], "0.1")
+  expect fitted.spline.coefficients() == ["0", "2381/600000", "2381/150000", "452381/375000", "2"]
+  expect fitted.miss == "1/5250000"
+}
+
+test "the coefficients that an end depends on aren't rounded, and the others are" {
+  points: List<(Fraction, Fraction)> = [
+    ("0", "0"),
+    ("1", "1/7"),
+    ("3", "2"),
+    ("4", "1"),
+    ("7", "3"),
+  ]
+  fitted = Spline.smoothest(points, "0.1", start_slope: "1/3")
+  expect fitted.spline.coefficients()
+    == ["0", "1/9", "-0.3419", "3.0591", "-26973/62500", "95583/62500", "3"]
+  expect fitted.miss == "31/1500000"
+}
+
+test "two points aren't rounded" {
+  fitted = Spline.smoothest([("0", "0"), ("3", "1/7")], "1", start_slope: "1/3")
+  expect fitted.spline.coefficients() == ["0", "1/3", "5/21", "1/7"] and fitted.miss == "0"
+}
+
 test "a negative tolerance is refused" {
   expect Spline.smoothest(waypoints(), "-1") fails :negative_tolerance
+}
+
+test "a negative tolerance is reported before a bad table" {
+  expect Spline.smoothest([], "-1") fails :negative_tolerance
 }
 
 test "the exact curve through 200 uneven points overflows" {

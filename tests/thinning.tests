@@ -114,6 +114,22 @@ test "a new coefficient is rounded to a thousandth of the tolerance, if that mak
   expect short.thinned("1").spline.coefficients() == ["1/3"]
 }
 
+test "a cubic that loses its joints has its new coefficients rounded" {
+  knots: List<Fraction> = ["0", "0", "0", "0", "1", "2", "3", "3", "3", "3"]
+  thinned = Spline.new(3, knots, ["0", "1/7", "2/3", "12/11", "20/13", "2"]).thinned("0.1")
+  expect thinned.spline.degree() == 3 and thinned.spline.joints() == []
+  expect thinned.spline.coefficients() == ["0", "0.7754", "0.9129", "2"]
+  expect thinned.error == "10420979/154440000"
+}
+
+test "the search is greedy, so a looser tolerance can keep more knots" {
+  stairs =
+    Spline.shape_keeping(List.filled_by(1000, i => (Fraction.new(i, 100), Fraction.whole(i / 7))))
+  expect stairs.knots().size == 576
+  expect stairs.thinned("0.85").spline.knots().size == 8
+  expect stairs.thinned("0.9").spline.knots().size == 140
+}
+
 fn flicker() -> List<(Fraction, Fraction)> {
   List.filled_by(4000, i => (Fraction.whole(i), Fraction.whole(i % 2)))
 }
