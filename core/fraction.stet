@@ -176,9 +176,11 @@ internal fn grid_for(tolerance: Fraction) -> Integer {
   grid
 }
 
-// Returns the nearest multiple of 1 / grid.
-internal fn Fraction.nearest_on(self, grid: Integer) -> Fraction {
-  Fraction.from_integers(@in_units(grid, :half_even), grid)
+// Returns the nearest multiple of 1 / grid, if that's shorter than this fraction or has fewer than
+// `free_bits` bits. Otherwise it returns this fraction.
+internal fn Fraction.rounded_on(self, grid: Integer, free_bits: Int) -> Fraction {
+  nearest = Fraction.from_integers(@in_units(grid, :half_even), grid)
+  if nearest.bit_length() < max(@bit_length(), free_bits) { nearest } else { self }
 }
 
 // Reads a whole number, a decimal or a quotient, such as "3", "-0.25" or "1/3".

@@ -57,3 +57,10 @@ test "a fraction is written as a decimal, rounded as asked" {
   expect Fraction.new(-1, 300).to_fixed(2, :floor) == "-0.01"
   expect Fraction.new(-1, 300).to_fixed(2, :ceiling) == "0.00"
 }
+
+test "a fraction is only rounded to a longer one if that has fewer than the free bits" {
+  grid = Integer.from_int(1000)
+  expect Fraction.new(1_000_001, 7_000_000).rounded_on(grid, free_bits: 0) == "0.143"
+  expect Fraction.new(1, 7).rounded_on(grid, free_bits: 10) == "1/7"
+  expect Fraction.new(1, 7).rounded_on(grid, free_bits: 11) == "0.143"
+}

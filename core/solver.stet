@@ -78,7 +78,7 @@ fn rounded_side(
   if ends.start is some(slope) { slopes[0] = slope }
   if ends.end is some(slope) { slopes[last] = slope }
   var coefficients = with_slopes(side, slopes)
-  for i in 2..=last { coefficients[i] = shortened(coefficients[i], grid) }
+  for i in 2..=last { coefficients[i] = rounded(coefficients[i], grid) }
   if ends.start is none { coefficients[2] = along(side[0], slopes[0], from_start) }
   if ends.end is none {
     coefficients[last] = along(side[last], slopes[last], from_end)
@@ -87,15 +87,11 @@ fn rounded_side(
   coefficients
 }
 
-// Rounds to the grid. A grid can be so fine that rounding would bring on an overflow, so a long
-// result is only used if it's shorter than the exact value.
-fn shortened(value: Fraction, grid: Integer) -> Fraction {
-  nearest = value.nearest_on(grid)
-  if nearest.bit_length() < max(value.bit_length(), max_coefficient_bits / 2) {
-    nearest
-  } else {
-    value
-  }
+// Unlike thinning, this rounds even a short value such as 1/7. The coefficients then share a
+// denominator, so an integral's running totals stay short. But a grid can be so fine that rounding
+// would bring on an overflow, so a long result is only used if it's shorter than the exact value.
+fn rounded(value: Fraction, grid: Integer) -> Fraction {
+  value.rounded_on(grid, free_bits: max_coefficient_bits / 2)
 }
 
 // At an inner point, the equation says that both pieces have the same second derivative.
@@ -124,14 +120,14 @@ fn solve(side: [Point], ends: Ends, grid: Integer) -> List<Fraction> {
   for i in 0..side.size {
     equation = equation_at(side, ends, i)
     pivot = Fraction.whole(2).sub(equation.before.mul(share))
-    base = shortened(equation.total.sub(equation.before.mul(base)).div(pivot), grid)
-    share = shortened(equation.after.div(pivot), grid)
+    base = rounded(equation.total.sub(equation.before.mul(base)).div(pivot), grid)
+    share = rounded(equation.after.div(pivot), grid)
     steps.push((base, share))
   }
 
   var slopes = List<Fraction>(), slope: Fraction = "0"
   for (own, weight) in reverse steps {
-    slope = shortened(own.sub(weight.mul(slope)), grid)
+    slope = rounded(own.sub(weight.mul(slope)), grid)
     slopes.push(slope)
   }
 

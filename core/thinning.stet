@@ -123,11 +123,11 @@ fn without_knot(take form: BSpline, knot: Int, grid: Integer) -> BSpline {
   if repeats > form.degree {
     // The two sides of a jump meet halfway.
     middle = form.coefficients[first - 1].add(form.coefficients[first]).mul("1/2")
-    form.coefficients[first - 1] = rounded(middle, grid)
+    form.coefficients[first - 1] = shortened(middle, grid)
     form.coefficients.remove(first)
   } else {
     for i, coefficient in refitted(form, knot, first, knot - repeats) {
-      form.coefficients[first + i] = rounded(coefficient, grid)
+      form.coefficients[first + i] = shortened(coefficient, grid)
     }
 
     form.coefficients.remove(knot - repeats)
@@ -159,8 +159,7 @@ fn refitted(form: BSpline, knot: Int, first: Int, last: Int) -> List<Fraction> {
   solved.map(((base, slope)) => base.add(miss.mul(slope)))
 }
 
-// Rounds to the grid, unless the exact value is no longer.
-fn rounded(value: Fraction, grid: Integer) -> Fraction {
-  nearest = value.nearest_on(grid)
-  if nearest.bit_length() < value.bit_length() { nearest } else { value }
-}
+// Rounding uses up some of the tolerance, and here it only has to stop coefficients from growing.
+// So unlike the smoothest curve, thinning keeps an exact value that's no longer than the rounded
+// one.
+fn shortened(value: Fraction, grid: Integer) -> Fraction { value.rounded_on(grid, free_bits: 0) }
