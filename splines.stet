@@ -14,7 +14,7 @@ import ./core/polynomial { Polynomial }
 import ./core/problem
 import ./core/ratio
 import ./core/shape
-import ./core/smooth
+import ./core/smoothest
 import ./core/table { Ends, Table }
 import ./core/thinning
 
@@ -168,23 +168,23 @@ pub fn Spline.smoothest(
     fails
   }
 
-  claim before assemble(_, curve) { smooth.is_fit(curve, rows, tolerance.value()) }
+  claim before assemble(_, curve) { smoothest.is_fit(curve, rows, tolerance.value()) }
   claim if succeeds {
-    smooth.is_fit(result.spline.curve, rows, result.miss.value())
-      and smooth.misses_by(result.spline.curve, rows, result.miss.value())
+    smoothest.is_fit(result.spline.curve, rows, result.miss.value())
+      and smoothest.misses_by(result.spline.curve, rows, result.miss.value())
       and result.miss.value().at_most(tolerance.value())
   }
 
   if tolerance.is_negative() { fail :negative_tolerance }
-  fit = smooth.fit(Table.new(points), Ends { start: start_slope, end: end_slope }, tolerance)
+  fit = smoothest.fit(Table.new(points), Ends { start: start_slope, end: end_slope }, tolerance)
   prove every merged: Piecewise {
     if merged.is_merged_from(fit.curve) {
-      smooth.is_fit(merged, rows, fit.miss.value())
-        and smooth.is_fit(merged, rows, tolerance.value())
-        and smooth.misses_by(merged, rows, fit.miss.value())
+      smoothest.is_fit(merged, rows, fit.miss.value())
+        and smoothest.is_fit(merged, rows, tolerance.value())
+        and smoothest.misses_by(merged, rows, fit.miss.value())
     }
   } by {
-    smooth.fit_carries_over(fit.curve, merged, rows, fit.miss.value(), tolerance.value())
+    smoothest.fit_carries_over(fit.curve, merged, rows, fit.miss.value(), tolerance.value())
   }
 
   Fitted { spline: from_curve(fit.curve), miss: fit.miss }

@@ -226,7 +226,13 @@ pub fn check_repeats(degree: Size, knots: [Fraction]) fails Problem {
 pub fn check_length(index: Int, coefficient: Fraction) fails Problem {
   claim if is_short_enough(coefficient) { succeeds } else { fails :overflow(at) and at == index }
 
-  if coefficient.bit_length() > max_coefficient_bits { fail :overflow(index) }
+  if is_too_long(coefficient) { fail :overflow(index) }
+}
+
+pub fn is_too_long(coefficient: Fraction) -> Bool {
+  claim result == not is_short_enough(coefficient)
+
+  coefficient.bit_length() > max_coefficient_bits
 }
 
 // Returns the form of the integral, for a form that repeats its end knots. Its coefficients are

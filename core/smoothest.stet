@@ -5,7 +5,9 @@ import ./fraction { Fraction, repeats }
 import ./piecewise { Piecewise }
 import ./problem { Problem }
 import ./ratio { Ratio }
-import ./solver
+import ./smoothest/exact
+import ./smoothest/rounded
+import ./smoothest/side { sides_of }
 import ./table { Ends, Point, Table, is_inside, is_smooth_but_for_splits, is_split, reached, spans }
 
 // A curve, and the most by which it misses a point.
@@ -40,7 +42,7 @@ pub spec fn gap(curve: Piecewise, points: [Point], index: Int) -> Ratio {
   reached(curve, points, index).minus(points[index].y.value()).abs()
 }
 
-// Draws the curve, and then measures it at each point, so its miss doesn't rest on the solver.
+// Draws the curve, and then measures it at each point, so no claim rests on how it was drawn.
 pub fn fit(table: Table, ends: Ends, tolerance: Fraction) -> Fit fails Problem {
   require not tolerance.is_negative()
   claim if succeeds {
@@ -51,10 +53,21 @@ pub fn fit(table: Table, ends: Ends, tolerance: Fraction) -> Fit fails Problem {
     fails :overflow(_) and tolerance.value().top == 0
   }
 
-  curve = curve_of(table, solver.coefficients_for(table, ends, tolerance))
+  curve = curve_of(table, coefficients_for(table, ends, tolerance))
   miss = largest_miss(table, curve)
   if tolerance.is_below(miss) { panic("rounding keeps within the tolerance") }
   Fit { curve, miss }
+}
+
+fn coefficients_for(table: Table, ends: Ends, tolerance: Fraction) -> List<Fraction> fails Problem {
+  claim succeeds or (fails :overflow(_) and tolerance.value().top == 0)
+
+  sides = sides_of(table, ends)
+  if tolerance.is_zero() {
+    exact.coefficients(sides)
+  } else {
+    rounded.coefficients(sides, tolerance)
+  }
 }
 
 fn largest_miss(table: Table, curve: Piecewise) -> Fraction {
