@@ -1,4 +1,4 @@
-import ./piecewise { Piece }
+import ../piecewise { Piece }
 
 type Height = Int where -3 <= it <= 3
 type Place = Int where 0 <= it <= 18

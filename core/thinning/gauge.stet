@@ -5,11 +5,11 @@
 // had to be measured on it. The next one is off by that one's error plus the difference between the
 // two, and if that's within the tolerance, the block's pieces needn't be looked at.
 
-import ./bounds
-import ./fraction { Fraction }
-import ./hull { Bounds }
-import ./piecewise { Piecewise }
-import ./polynomial { Polynomial }
+import ../bounds
+import ../fraction { Fraction }
+import ../hull { Bounds }
+import ../piecewise { Piecewise }
+import ../polynomial { Polynomial }
 
 // A block with fewer pieces is about as quick to measure again.
 const least_remembered = 4
