@@ -2,10 +2,15 @@
 
 import ./bounds
 import ./fraction { Fraction }
-import ./hull { Bounds }
 import ./piecewise { Piecewise }
 import ./ratio { Ratio }
 import ./thinning/search
+
+// At first, a bound on the error may be above the true error by this share of the tolerance.
+const slack_share: Fraction = "1/100"
+
+// A bound that's just over the tolerance is tried again, with this share of the slack that it had.
+const retry_share: Fraction = "1/100"
 
 pub data Approximation { curve: Piecewise, error: Fraction }
 
@@ -19,12 +24,11 @@ pub fn thin(original: Piecewise, tolerance: Fraction) -> Approximation {
     }
   }
 
-  slack = tolerance.mul("1/100")
+  slack = tolerance.mul(slack_share)
   curve = if tolerance.is_zero() { original } else { search.run(original, tolerance, slack) }
 
   difference = curve.combined(:sub, original)
-  range = bounded_within(difference, tolerance, slack)
-  error = range.high.max(range.low.negated())
+  error = error_bound(difference, tolerance, slack)
 
   prove every x: Ratio {
     if x.is_between(original.start().value(), original.end.value()) {
@@ -32,28 +36,27 @@ pub fn thin(original: Piecewise, tolerance: Fraction) -> Approximation {
     }
   } by {
     ratio.same_is_both_ways(difference.value(x), curve.value(x).minus(original.value(x)))
-    prove error.value().negated().at_most(range.low.value())
   }
 
   Approximation { curve, error }
 }
 
-// Returns bounds on a thinned curve's error, which are within the tolerance. The gauge can show
-// more than this slack does, so a bound that's just over is tried again with less.
-fn bounded_within(difference: Piecewise, tolerance: Fraction, take slack: Fraction) -> Bounds {
-  claim result.high.value().at_most(tolerance.value())
-  claim result.low.value().negated().at_most(tolerance.value())
+// Returns how far a difference can be from zero, which is within the tolerance. The search's gauge
+// can show more than this slack does, so a bound that's just over is tried again with less.
+fn error_bound(difference: Piecewise, tolerance: Fraction, take slack: Fraction) -> Fraction {
+  claim result.value().at_most(tolerance.value())
   claim every x: Ratio {
     if x.is_between(difference.start().value(), difference.end.value()) {
-      result.holds(difference.value(x))
+      difference.value(x).is_between(result.value().negated(), result.value())
     }
   }
 
   loop {
     range = bounds.over(difference, difference.start(), difference.end, copy slack)
     error = range.high.max(range.low.negated())
-    if error.is_at_most(tolerance) { return range }
+    prove error.value().negated().at_most(range.low.value())
+    if error.is_at_most(tolerance) { return error }
     if tolerance.add(slack).is_below(error) { panic("each removal kept within the tolerance") }
-    slack = slack.mul("1/100")
+    slack = slack.mul(retry_share)
   }
 }

@@ -8,6 +8,6 @@ test "an error that's just within the tolerance is bounded with as little slack 
   tolerance: Fraction = "1.000000001"
   expect tolerance.is_below(bounds.over(error, "0", "1", "0.01").high)
 
-  high = bounded_within(error, tolerance, "0.01").high
-  expect not high.is_below("1") and high.is_at_most(tolerance)
+  bound = error_bound(error, tolerance, "0.01")
+  expect not bound.is_below("1") and bound.is_at_most(tolerance)
 }
