@@ -1,6 +1,6 @@
 // The shape-keeping curve through a table (Fritsch and Butland, 1984).
 
-part monotony
+part monotony, shape/refusal, shape/slopes
 
 import big { Integer }
 import ./cubic { go_one_way, is_gentle, slopes_suit, stays_up }
@@ -58,6 +58,18 @@ pub spec fn has_risky_slope(points: [Point], ends: Ends, x: Fraction) -> Bool {
       or (x == points[last - 1].x and is_risky(ends.end, points[last - 1], points[last])))
 }
 
+// Says whether these slopes at the points let the stretch that ends at this index go one way.
+spec fn suit_stretch(slopes: [Fraction], points: [Point], index: Int) -> Bool {
+  require 0 < index < points.size, index < slopes.size
+
+  slopes_suit(
+    slopes[index - 1].value(),
+    slopes[index].value(),
+    line(points[index - 1], points[index]),
+  )
+}
+
+// Picks a slope for each point, refuses them if the curve would turn back, and draws it.
 pub fn curve(table: Table, ends: Ends) -> Piecewise fails Problem {
   claim if succeeds {
     keeps_shape(result, table.points) and has_end_slopes(result, table.points, ends)
@@ -66,212 +78,77 @@ pub fn curve(table: Table, ends: Ends) -> Piecewise fails Problem {
   }
 
   points = table.points[..]
-  var pieces = List<Piece>(), leaving = ends.start
+  last = points.size - 1
+
+  // The first stretch is checked ahead of the rest, so a bad start is refused without a wait.
+  opening = opening_slopes(table, ends)
+  check_one_way(points[0], points[1], opening.0, opening.1)
+
+  // Only a slope that's given can turn the curve back, so the inner stretches need no check.
+  slopes = all_slopes(table, ends, opening)
+  if last > 1 {
+    check_one_way(points[last - 1], points[last], slopes[last - 1], slopes[last])
+  }
+
+  draw(table, slopes)
+}
+
+// Returns the curve that has a cubic on each stretch, with these slopes at the points.
+fn draw(table: Table, slopes: [Fraction]) -> Piecewise {
+  spec last = table.points.size - 1
+
+  proved require slopes.size == table.points.size
+  proved require every i in 1..slopes.size {
+    if rises_to(table.points, i) { suit_stretch(slopes, table.points, i) }
+  }
+
+  claim keeps_shape(result, table.points)
+  claim has_end_slopes(result, table.points, Ends { start: slopes[0], end: slopes[last] })
+
+  points = table.points[..]
+  var pieces = List<Piece>()
   for i in 1..points.size {
-    // `leaving` is the slope at the last point drawn, unless that's an end with none given.
     invariant is_drawn(pieces, points, i)
-    invariant if i == 1 {
-      leaving == ends.start
-    } else if i == points.size {
-      leaving == ends.end
-    } else {
-      (leaving is not none) == is_inside(points, i - 1)
-        and not is_risky(leaving, points[i - 1], points[i])
+    invariant if i > 1 {
+      pieces.size > 0 and has_slope(pieces[0].polynomial, points[0], slopes[0])
     }
 
-    invariant if i > 1 and leaving is some(slope) {
-      pieces.size > 0 and has_slope(pieces[pieces.size - 1].polynomial, points[i - 1], slope)
+    invariant if rises_to(points, i - 1) {
+      pieces.size > 0
+        and has_slope(pieces[pieces.size - 1].polynomial, points[i - 1], slopes[i - 1])
     }
 
-    invariant if i > 1 and ends.start is some(slope) {
-      pieces.size > 0 and has_slope(pieces[0].polynomial, points[0], slope)
-    }
-
-    arriving: Fraction? = if table.is_inner(i) {
-      inner_slope(points[i - 1], points[i], points[i + 1])
-    } else if i == points.size - 1 {
-      ends.end
-    } else {
-      none
+    if table.splits_after(i - 1) {
+      proof split_is_drawn(pieces, points, i)
+      continue
     }
 
     spec before = pieces
-    (from, to) = (points[i - 1], points[i])
-    if from.x.is_below(to.x) {
-      (first, last) = slopes_between(from, to, leaving, arriving)
-
-      // Only a slope that's given can turn the curve back.
-      is_outer = i == 1 or i == points.size - 1
-      if is_outer and not allow_one_way(from, to, first, last) { fail :turns_back(from.x) }
-      pieces.push(Piece { start: from.x, polynomial: between(from, to, first, last) })
-      proof if i > 1 and leaving is some(slope) {
-        same_slopes_meet(before[before.size - 1], pieces[before.size], from, slope)
-      }
-
-      proof piece_is_drawn(before, pieces, points, i)
-    } else {
-      proof split_is_drawn(pieces, points, i)
+    pieces.push(piece_between(points[i - 1], points[i], slopes[i - 1], slopes[i]))
+    proof if rises_to(points, i - 1) {
+      same_slopes_meet(before[before.size - 1], pieces[before.size], points[i - 1], slopes[i - 1])
     }
 
-    leaving = arriving
+    proof piece_is_drawn(before, pieces, points, i)
   }
 
   drawn = Piecewise.new(pieces, points[points.size - 1].x)
   proof drawing_keeps_shape(drawn, points)
-  proof drawing_has_end_slopes(drawn, points, ends)
+  proof drawing_has_end_slopes(drawn, points, Ends { start: slopes[0], end: slopes[last] })
   drawn
 }
 
-// Returns the slopes at two neighbors, by working out any that isn't known yet.
-fn slopes_between(
-  from: Point,
-  to: Point,
-  leaving: Fraction?,
-  arriving: Fraction?,
-) -> (Fraction, Fraction) {
-  require from.x.is_below(to.x)
-  claim if leaving is some(slope) { result.0 == slope }
-  claim if arriving is some(slope) { result.1 == slope }
-  claim is_risky(leaving, from, to)
-    or is_risky(arriving, from, to)
-    or slopes_suit(result.0.value(), result.1.value(), line(from, to))
-
-  straight = secant(from, to)
-  first = leaving else end_slope(straight, arriving else straight)
-  last = arriving else end_slope(straight, leaving else straight)
-
-  proof if not is_risky(leaving, from, to) and not is_risky(arriving, from, to) {
-    if leaving is some(slope) {
-      cubic.gentleness_carries_over(slope.value(), slope.value(), line(from, to), straight.value())
-    }
-
-    if arriving is some(slope) {
-      cubic.gentleness_carries_over(slope.value(), slope.value(), line(from, to), straight.value())
-    }
-
-    (a, b) = (first.value(), last.value())
-    cubic.gentle_slopes_suit(a, b, straight.value())
-    cubic.suiting_carries_over(a, b, straight.value(), a, b, line(from, to))
-  }
-
-  (first, last)
-}
-
-// Says whether the cubic that has these slopes at two points never turns back between them. Its
-// slope is a quadratic with the Bernstein coefficients first, 3 · straight - first - last and last.
-fn allow_one_way(from: Point, to: Point, first: Fraction, last: Fraction) -> Bool {
-  require from.x.is_below(to.x)
-  claim result == slopes_suit(first.value(), last.value(), line(from, to))
-
-  straight = secant(from, to)
-  scale = first.denominator.mul(last.denominator).mul(straight.denominator)
-  (a, b) = (first.numerator_over(scale), last.numerator_over(scale))
-  rise = straight.numerator_over(scale)
-  middle = rise.mul_int(3).sub(a).sub(b)
-
-  proof {
-    (m0, m1, m) = (first.value(), last.value(), straight.value())
-    cubic.suiting_over_one_bottom(m0, m1, m, a.value(), b.value(), rise.value(), scale.value())
-    cubic.suiting_carries_over(m0, m1, m, m0, m1, line(from, to))
-    prove (rise.value() < 0) == (m.top < 0)
-  }
-
-  if straight.is_negative() {
-    is_never_negative(a.neg(), middle.neg(), b.neg())
-  } else {
-    is_never_negative(a, middle, b)
-  }
-}
-
-// Says whether the quadratic with these Bernstein coefficients is at least zero over its stretch.
-fn is_never_negative(first: Integer, middle: Integer, last: Integer) -> Bool {
-  claim result == stays_up(first.value(), middle.value(), last.value())
-
-  first.sign() >= 0
-    and last.sign() >= 0
-    and (middle.sign() >= 0 or middle.mul(middle).compare(first.mul(last)) <= 0)
-}
-
-// Returns the piece between two neighbors.
-fn between(from: Point, to: Point, first: Fraction, last: Fraction) -> Polynomial {
+// Returns the cubic from one point to the next, which has these slopes at them.
+fn piece_between(from: Point, to: Point, first: Fraction, last: Fraction) -> Piece {
   require from.x.is_below(to.x)
   proved require slopes_suit(first.value(), last.value(), line(from, to))
-  claim joins(result, from, to) and has_slope(result, from, first) and has_slope(result, to, last)
+  claim result.start == from.x and joins(result.polynomial, from, to)
+  claim has_slope(result.polynomial, from, first) and has_slope(result.polynomial, to, last)
 
-  piece = Polynomial.hermite(
+  polynomial = Polynomial.hermite(
     Tangent { x: from.x, y: from.y, slope: first },
     Tangent { x: to.x, y: to.y, slope: last },
   )
-  proof cubic_joins(piece, from, to, first, last)
-  piece
-}
-
-fn inner_slope(before: Point, point: Point, after: Point) -> Fraction {
-  require before.x.is_below(point.x), point.x.is_below(after.x)
-  claim is_gentle(result.value(), line(before, point))
-    and is_gentle(result.value(), line(point, after))
-
-  a = secant(before, point)
-  b = secant(point, after)
-  slope = harmonic_mean(a, b, width(before, point), width(point, after))
-  proof cubic.gentleness_carries_over(slope.value(), slope.value(), a.value(), line(before, point))
-  slope
-}
-
-// Returns 3(g + h) / ((g + 2h)/a + (2g + h)/b), or zero where the table turns or is level.
-fn harmonic_mean(a: Fraction, b: Fraction, g: Fraction, h: Fraction) -> Fraction {
-  require g.is_positive(), h.is_positive()
-  claim is_gentle(result.value(), a.value()) and is_gentle(result.value(), b.value())
-
-  if a.is_zero() or b.is_zero() or a.is_negative() != b.is_negative() { return Fraction.whole(0) }
-  span = g.add(h)
-  (a_weight, b_weight) = (span.add(h), span.add(g))
-  (a_part, b_part) = (a_weight.div(a), b_weight.div(b))
-  (weights, parts) = (span.mul(Fraction.whole(3)), a_part.add(b_part))
-  mean = weights.div(parts)
-
-  proof {
-    ratio.signs_are_same(span.value(), g.value().plus(h.value()))
-    quotient_has_sign(a_part.value(), a.value(), a_weight.value(), span.value(), h.value())
-    quotient_has_sign(b_part.value(), b.value(), b_weight.value(), span.value(), g.value())
-    mean_is_gentle(
-      mean.value(),
-      a.value(),
-      a_part.value(),
-      b_part.value(),
-      parts.value(),
-      a_weight.value(),
-      weights.value(),
-      span.value(),
-    )
-    mean_is_gentle(
-      mean.value(),
-      b.value(),
-      b_part.value(),
-      a_part.value(),
-      parts.value(),
-      b_weight.value(),
-      weights.value(),
-      span.value(),
-    )
-  }
-
-  mean
-}
-
-// Returns the slope that makes the end's piece a parabola, or zero if that sets off the wrong way.
-fn end_slope(straight: Fraction, neighbor: Fraction) -> Fraction {
-  spec has_gentle_neighbor = is_gentle(neighbor.value(), straight.value())
-
-  claim if has_gentle_neighbor { is_gentle(result.value(), straight.value()) }
-
-  twice = straight.add(straight)
-  slope = twice.sub(neighbor)
-  if slope.is_negative() != straight.is_negative() { return Fraction.whole(0) }
-
-  proof if has_gentle_neighbor {
-    reflection_is_gentle(slope.value(), twice.value(), straight.value(), neighbor.value())
-  }
-
-  slope
+  proof cubic_joins(polynomial, from, to, first, last)
+  Piece { start: from.x, polynomial }
 }
