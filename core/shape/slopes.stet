@@ -82,25 +82,21 @@ fn slopes_between(
     or is_risky(arriving, from, to)
     or slopes_suit(result.0.value(), result.1.value(), line(from, to))
 
-  straight = secant(from, to)
-  first = leaving else free_end_slope(straight, arriving else straight)
-  last = arriving else free_end_slope(straight, leaving else straight)
-
-  proof if not is_risky(leaving, from, to) and not is_risky(arriving, from, to) {
-    if leaving is some(slope) {
-      cubic.gentleness_carries_over(slope.value(), slope.value(), line(from, to), straight.value())
+  slopes = match (leaving, arriving) {
+    (some(first), some(last)) => (first, last)
+    (some(first), none) => (first, free_end_slope(from, to, neighbor: first))
+    (none, some(last)) => (free_end_slope(from, to, neighbor: last), last)
+    (none, none) => {
+      straight = secant(from, to)
+      (straight, straight)
     }
-
-    if arriving is some(slope) {
-      cubic.gentleness_carries_over(slope.value(), slope.value(), line(from, to), straight.value())
-    }
-
-    (a, b) = (first.value(), last.value())
-    cubic.gentle_slopes_suit(a, b, straight.value())
-    cubic.suiting_carries_over(a, b, straight.value(), a, b, line(from, to))
   }
 
-  (first, last)
+  proof if not is_risky(leaving, from, to) and not is_risky(arriving, from, to) {
+    cubic.gentle_slopes_suit(slopes.0.value(), slopes.1.value(), line(from, to))
+  }
+
+  slopes
 }
 
 fn inner_slope(before: Point, point: Point, after: Point) -> Fraction {
@@ -158,17 +154,22 @@ fn harmonic_mean(a: Fraction, b: Fraction, g: Fraction, h: Fraction) -> Fraction
 
 // Returns the slope for either end of a side, where none is given. It's the one that makes the
 // end's piece a parabola, or zero if that sets off the wrong way.
-fn free_end_slope(straight: Fraction, neighbor: Fraction) -> Fraction {
-  spec has_gentle_neighbor = is_gentle(neighbor.value(), straight.value())
+fn free_end_slope(from: Point, to: Point, neighbor: Fraction) -> Fraction {
+  spec has_gentle_neighbor = is_gentle(neighbor.value(), line(from, to))
 
-  claim if has_gentle_neighbor { is_gentle(result.value(), straight.value()) }
+  require from.x.is_below(to.x)
+  claim if has_gentle_neighbor { is_gentle(result.value(), line(from, to)) }
 
+  straight = secant(from, to)
   twice = straight.add(straight)
   slope = twice.sub(neighbor)
   if slope.is_negative() != straight.is_negative() { return Fraction.whole(0) }
 
   proof if has_gentle_neighbor {
-    reflection_is_gentle(slope.value(), twice.value(), straight.value(), neighbor.value())
+    (own, other) = (slope.value(), neighbor.value())
+    cubic.gentleness_carries_over(other, other, line(from, to), straight.value())
+    reflection_is_gentle(own, twice.value(), straight.value(), other)
+    cubic.gentleness_carries_over(own, own, straight.value(), line(from, to))
   }
 
   slope
