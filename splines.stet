@@ -12,7 +12,7 @@ import ./core/hull
 import ./core/piecewise { Operation, Piece, Piecewise }
 import ./core/polynomial { Polynomial }
 import ./core/problem
-import ./core/ratio
+import ./core/theory/ratio
 import ./core/shape
 import ./core/smoothest
 import ./core/table { Ends, Table }

@@ -4,7 +4,7 @@ import ./fraction { Fraction }
 import ./hull { Bounds }
 import ./piecewise { Piecewise }
 import ./polynomial { Polynomial }
-import ./ratio { Ratio }
+import ./theory/ratio { Ratio }
 
 // Returns bounds from `from` to `to`, which have to be in the domain and in order. With a slack,
 // which has to be positive, each is at most that far from a value that the curve comes to.

@@ -1,13 +1,16 @@
 // The B-spline form of a curve, and its conversions to and from polynomial pieces.
 
-part coefficients, insertion, integration, triangle
+part theory/bspline_blossoms
+part theory/bspline_more_knots
+part theory/bspline_running_totals
+part theory/bspline_smoothness
 
-import ./formula { Formula }
+import ./theory/formula { Formula }
 import ./fraction { Fraction, repeats }
 import ./piecewise { Piece, Piecewise, value_of }
 import ./polynomial { Polynomial }
 import ./problem { Count, Problem, max_coefficient_bits }
-import ./ratio { Ratio }
+import ./theory/ratio { Ratio }
 
 // Span i is the stretch from knots[i] to knots[i + 1], where the curve depends on the coefficients
 // from i - degree to i. The curve is defined from knots[degree] to knots[coefficients.size].

@@ -2,7 +2,7 @@
 
 import big { Integer, Nat }
 import type_parts { Nothing }
-import ./ratio { Ratio }
+import ./theory/ratio { Ratio }
 
 // A fraction in lowest terms, so `==` compares values. Where one is expected, a string literal such
 // as "3", "-0.25" or "1/3" will do, and is checked as the program is built.

@@ -5,7 +5,7 @@ import big { Integer }
 import ./forms { Pair, form_at }
 import ./fraction { Fraction }
 import ./polynomial { Polynomial, same_point_same_value }
-import ./ratio { Ratio }
+import ./theory/ratio { Ratio }
 
 // The numbers from `low` to `high`, including both.
 pub data Bounds { low: Fraction, high: Fraction }

@@ -1,9 +1,9 @@
 // Curves as lists of polynomials, which is the form that they're evaluated and combined in.
 
-import ./formula
+import ./theory/formula
 import ./fraction { Fraction }
 import ./polynomial { Polynomial }
-import ./ratio { Ratio }
+import ./theory/ratio { Ratio }
 
 // A piece holds from its start up to, but not at, the start of the next.
 pub data Piece { start: Fraction, polynomial: Polynomial }

@@ -1,13 +1,13 @@
 // Polynomials with fractions for coefficients.
 
-part hermite
+part polynomial/hermite
 
 import big { Integer }
-import ./cubic
+import ./theory/cubic
 import ./forms { Pair, form_at }
-import ./formula { Formula, sum_at }
+import ./theory/formula { Formula, sum_at }
 import ./fraction { Fraction, exact_quotient }
-import ./ratio { Ratio, expanding_keeps_value, same_is_transitive, sum_over_common_bottom }
+import ./theory/ratio { Ratio, expanding_keeps_value, same_is_transitive, sum_over_common_bottom }
 
 // The terms run from the constant upward, over one denominator. They're in lowest terms, and the
 // highest isn't zero unless it's the only one, so `==` compares polynomials.

@@ -1,14 +1,14 @@
 // The shape-keeping curve through a table (Fritsch and Butland, 1984).
 
-part monotony, shape/refusal, shape/slopes
+part theory/shape_is_kept, shape/refusal, shape/slopes
 
 import big { Integer }
-import ./cubic { go_one_way, is_gentle, slopes_suit, stays_up }
+import ./theory/cubic { go_one_way, is_gentle, slopes_suit, stays_up }
 import ./fraction { Fraction }
 import ./piecewise { Piece, Piecewise }
 import ./polynomial { Polynomial, Tangent }
 import ./problem { Problem }
-import ./ratio { Ratio }
+import ./theory/ratio { Ratio }
 import ./table {
   Ends, Point, Table, is_inside, is_smooth_but_for_splits, is_split, is_table, line, reached,
   rises_to, secant, spans, width,

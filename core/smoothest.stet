@@ -4,7 +4,7 @@ import ./bspline { BSpline }
 import ./fraction { Fraction, repeats }
 import ./piecewise { Piecewise }
 import ./problem { Problem }
-import ./ratio { Ratio }
+import ./theory/ratio { Ratio }
 import ./smoothest/exact
 import ./smoothest/rounded
 import ./smoothest/side { sides_of }

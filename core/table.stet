@@ -1,11 +1,11 @@
 // Tables of points that a curve can be drawn through.
 
 import ./bspline { BSpline, is_short_enough }
-import ./cubic { is_secant }
+import ./theory/cubic { is_secant }
 import ./fraction { Fraction }
 import ./piecewise { Piecewise }
 import ./problem { Problem }
-import ./ratio { Ratio }
+import ./theory/ratio { Ratio }
 
 pub data Point { x: Fraction, y: Fraction }
 

@@ -3,7 +3,7 @@
 import ./bounds
 import ./fraction { Fraction }
 import ./piecewise { Piecewise }
-import ./ratio { Ratio }
+import ./theory/ratio { Ratio }
 import ./thinning/search
 
 // At first, a bound on the error may be above the true error by this share of the tolerance.

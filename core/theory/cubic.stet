@@ -1,7 +1,7 @@
 // Cubics that are given by their values and slopes at two points, and when one never turns back.
 // Nothing here runs.
 
-import ./forms { Pair }
+import ../forms { Pair }
 import ./formula { Formula }
 import ./ratio { Ratio }
 

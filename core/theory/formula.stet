@@ -1,8 +1,8 @@
 // Polynomials as claims see them, and their derivatives. Nothing here runs.
 
-part polar, gluing
+part formula_blossoms, formula_de_boor
 
-import ./fraction { Fraction, repeats }
+import ../fraction { Fraction, repeats }
 import ./ratio { Ratio }
 
 // The terms run from the constant upward, over one denominator. They needn't be in lowest terms,
