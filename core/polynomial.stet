@@ -3,7 +3,6 @@
 part polynomial/hermite
 
 import big { Integer }
-import ./theory/cubic
 import ./forms { Pair, form_at }
 import ./theory/formula { Formula, sum_at }
 import ./fraction { Fraction, exact_quotient }

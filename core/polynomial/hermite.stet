@@ -2,6 +2,9 @@
 
 part of polynomial
 
+import ../theory/cubic
+import ../theory/hermite_weights
+
 // A value and a slope at x.
 pub data Tangent { x: Fraction, y: Fraction, slope: Fraction }
 
@@ -57,7 +60,7 @@ fn whole_hermite(
   ]
   terms = bernstein_terms(weights, a, b, q)
   denominator = scale.mul(q).mul(width).mul(width).mul(width)
-  proof cubic.denominator_is_positive(scale.value(), q.value(), width.value())
+  proof hermite_weights.denominator_is_positive(scale.value(), q.value(), width.value())
   hermite = reduced(terms, denominator)
 
   spec whole = formula_of(terms, denominator.value())
@@ -69,7 +72,7 @@ fn whole_hermite(
     forms.cubic_form(terms, at)
   }
 
-  proof cubic.weights_touch(
+  proof hermite_weights.weights_touch(
     hermite.formula(),
     whole,
     weights[0].value(),
@@ -93,7 +96,7 @@ fn bernstein_terms(weights: [Integer], a: Integer, b: Integer, q: Integer) -> Li
   require weights.size == 4
   claim result.size == 4
   claim every at: Pair {
-    form_at(result, at) == cubic.bernstein(
+    form_at(result, at) == hermite_weights.bernstein(
       weights[0].value(),
       weights[1].value(),
       weights[2].value(),
