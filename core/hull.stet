@@ -2,7 +2,7 @@
 // so it stays between the lowest and the highest of them.
 
 import big { Integer }
-import ./forms { Pair, form_at }
+import ./homogeneous { Pair, value_at }
 import ./fraction { Fraction }
 import ./polynomial { Polynomial, same_point_same_value }
 import ./theory/ratio { Ratio }
@@ -42,9 +42,9 @@ pub fn of(polynomial: Polynomial, from: Fraction, to: Fraction) -> Bounds {
   // The new variables are the weights of the stretch's two ends.
   tops = [from.numerator, to.numerator]
   bottoms = [from.denominator, to.denominator]
-  divisor = forms.padded([polynomial.denominator], polynomial.terms.size)
-  values = forms.substituted(polynomial.terms, tops, bottoms)
-  weights = forms.substituted(divisor, tops, bottoms)
+  divisor = homogeneous.padded([polynomial.denominator], polynomial.terms.size)
+  values = homogeneous.substituted(polynomial.terms, tops, bottoms)
+  weights = homogeneous.substituted(divisor, tops, bottoms)
   bounds = range_of_quotients(values, weights)
 
   prove every x: Ratio {
@@ -52,9 +52,9 @@ pub fn of(polynomial: Polynomial, from: Fraction, to: Fraction) -> Bounds {
   } by {
     at = end_weights(from.value(), to.value(), x)
     y = blend(from.value(), to.value(), at)
-    forms.linear_form(tops, at)
-    forms.linear_form(bottoms, at)
-    prove form_at(weights, at) == polynomial.value(y).bottom
+    homogeneous.linear_written_out(tops, at)
+    homogeneous.linear_written_out(bottoms, at)
+    prove value_at(weights, at) == polynomial.value(y).bottom
     mean_is_bounded(values, weights, bounds, at, polynomial.value(y))
     same_point_same_value(polynomial, y, x)
     ratio.same_is_both_ways(polynomial.value(y), polynomial.value(x))
@@ -114,9 +114,24 @@ proof fn mean_is_bounded(
   mean: Ratio,
 ) {
   require values.size == weights.size, holds_quotients(bounds, values, weights, values.size)
-  require at.n >= 0, at.d >= 0, mean.top == form_at(values, at), mean.bottom == form_at(weights, at)
+  require at.n >= 0,
+    at.d >= 0,
+    mean.top == value_at(values, at),
+    mean.bottom == value_at(weights, at)
   claim bounds.holds(mean)
 
-  forms.order_carries_over(bounds.low.value().top, weights, bounds.low.value().bottom, values, at)
-  forms.order_carries_over(bounds.high.value().bottom, values, bounds.high.value().top, weights, at)
+  homogeneous.order_carries_over(
+    bounds.low.value().top,
+    weights,
+    bounds.low.value().bottom,
+    values,
+    at,
+  )
+  homogeneous.order_carries_over(
+    bounds.high.value().bottom,
+    values,
+    bounds.high.value().top,
+    weights,
+    at,
+  )
 }

@@ -3,7 +3,7 @@
 part polynomial/hermite
 
 import big { Integer }
-import ./forms { Pair, form_at }
+import ./homogeneous { Pair, value_at }
 import ./theory/formula { Formula, sum_at }
 import ./fraction { Fraction, exact_quotient }
 import ./theory/ratio { Ratio, expanding_keeps_value, same_is_transitive, sum_over_common_bottom }
@@ -44,7 +44,7 @@ spec fn quotient_at(terms: [Integer], denominator: Int, x: Ratio) -> Ratio {
   require denominator > 0
 
   Ratio {
-    top: form_at(terms, Pair { n: x.top, d: x.bottom }),
+    top: value_at(terms, Pair { n: x.top, d: x.bottom }),
     bottom: denominator * x.bottom.power(terms.size - 1),
   }
 }
@@ -62,7 +62,7 @@ fn reduced(terms: [Integer], denominator: Integer) -> Polynomial {
   factor = common.to_integer()
 
   polynomial = Polynomial {
-    terms: forms.divided(kept, factor),
+    terms: homogeneous.divided(kept, factor),
     denominator: exact_quotient(denominator, factor),
   }
 
@@ -90,7 +90,7 @@ fn significant_size(terms: [Integer]) -> Int {
   require terms.size > 0
   claim 1 <= result <= terms.size and (result == 1 or terms[result - 1].value() != 0)
   claim every at: Pair {
-    form_at(terms, at) == form_at(terms[..result], at) * at.d.power(terms.size - result)
+    value_at(terms, at) == value_at(terms[..result], at) * at.d.power(terms.size - result)
   }
 
   var size = terms.size
@@ -141,7 +141,7 @@ pub fn Polynomial.at(self, x: Fraction) -> Fraction {
 
   proof powers_agree(x.denominator.value(), @terms.size - 1)
   Fraction.from_integers(
-    forms.evaluate(@terms, x.numerator, x.denominator),
+    homogeneous.evaluate(@terms, x.numerator, x.denominator),
     @denominator.mul(x.denominator.pow(@degree())),
   )
 }
@@ -151,11 +151,11 @@ pub fn Polynomial.add(self, other: Polynomial) -> Polynomial {
   claim every x: Ratio { result.value(x).same(@value(x).plus(other.value(x))) }
 
   size = max(@terms.size, other.terms.size)
-  total = forms.combination(
+  total = homogeneous.combination(
     other.denominator,
-    forms.padded(@terms, size),
+    homogeneous.padded(@terms, size),
     @denominator,
-    forms.padded(other.terms, size),
+    homogeneous.padded(other.terms, size),
   )
 
   denominator = @denominator.mul(other.denominator)
@@ -184,7 +184,7 @@ pub fn Polynomial.add(self, other: Polynomial) -> Polynomial {
 pub fn Polynomial.negated(self) -> Polynomial {
   claim every x: Ratio { result.value(x) == @value(x).negated() }
 
-  Polynomial { terms: forms.divided(@terms, Integer.from_int(-1)), denominator: @denominator }
+  Polynomial { terms: homogeneous.divided(@terms, Integer.from_int(-1)), denominator: @denominator }
 }
 
 pub fn Polynomial.sub(self, other: Polynomial) -> Polynomial {
@@ -197,7 +197,7 @@ pub fn Polynomial.mul(self, other: Polynomial) -> Polynomial {
   claim result.terms.size < @terms.size + other.terms.size
   claim every x: Ratio { result.value(x).same(@value(x).times(other.value(x))) }
 
-  terms = forms.product(@terms, other.terms)
+  terms = homogeneous.product(@terms, other.terms)
   denominator = @denominator.mul(other.denominator)
   prove every x: Ratio {
     quotient_at(terms, denominator.value(), x) == @value(x).times(other.value(x))
@@ -365,7 +365,9 @@ fn Polynomial.root_multiplicity(self, x: Fraction) -> Int {
       derivative.formula().value(x.value()),
       @formula().derived(order).value(x.value()),
     )
-    if not forms.evaluate(derivative.terms, x.numerator, x.denominator).is_zero() { return order }
+    if not homogeneous.evaluate(derivative.terms, x.numerator, x.denominator).is_zero() {
+      return order
+    }
 
     next = derivative.derivative()
     prove every y: Ratio {
@@ -413,7 +415,7 @@ pub fn Polynomial.blossom(self, points: [Fraction]) -> Fraction {
   require points.size >= @degree()
   claim result.value().same(@formula().blossom(points))
 
-  var terms = forms.padded(@terms, points.size + 1), denominator = @denominator
+  var terms = homogeneous.padded(@terms, points.size + 1), denominator = @denominator
   spec whole = @formula().padded(points.size + 1)
   for done, point in points {
     invariant formula_is(whole.fixed_at_all(points[..done]), terms, denominator)
@@ -443,14 +445,14 @@ pub proof fn same_point_same_value(polynomial: Polynomial, x: Ratio, y: Ratio) {
   require x.same(y)
   claim polynomial.value(x).same(polynomial.value(y))
 
-  forms.is_homogeneous(polynomial.terms, Pair { n: x.top, d: x.bottom }, y.bottom)
-  forms.is_homogeneous(polynomial.terms, Pair { n: y.top, d: y.bottom }, x.bottom)
+  homogeneous.is_homogeneous(polynomial.terms, Pair { n: x.top, d: x.bottom }, y.bottom)
+  homogeneous.is_homogeneous(polynomial.terms, Pair { n: y.top, d: y.bottom }, x.bottom)
 }
 
 proof fn sums_agree(terms: [Integer], numbers: [Int], x: Ratio) {
   require terms.size == numbers.size, every i in 0..terms.size { numbers[i] == terms[i].value() }
   decreases terms.size
-  claim form_at(terms, Pair { n: x.top, d: x.bottom }) == sum_at(numbers, x)
+  claim value_at(terms, Pair { n: x.top, d: x.bottom }) == sum_at(numbers, x)
 
   last = terms.size - 1
   if last >= 0 { sums_agree(terms[..last], numbers[..last], x) }

@@ -68,8 +68,8 @@ fn whole_hermite(
     sums_agree(terms, whole.terms, x)
   }
 
-  prove every at: Pair { cubic.height(whole, at.n, at.d) == form_at(terms, at) } by {
-    forms.cubic_form(terms, at)
+  prove every at: Pair { cubic.height(whole, at.n, at.d) == value_at(terms, at) } by {
+    homogeneous.cubic_written_out(terms, at)
   }
 
   proof hermite_weights.weights_touch(
@@ -96,7 +96,7 @@ fn bernstein_terms(weights: [Integer], a: Integer, b: Integer, q: Integer) -> Li
   require weights.size == 4
   claim result.size == 4
   claim every at: Pair {
-    form_at(result, at) == hermite_weights.bernstein(
+    value_at(result, at) == hermite_weights.bernstein(
       weights[0].value(),
       weights[1].value(),
       weights[2].value(),
@@ -105,7 +105,7 @@ fn bernstein_terms(weights: [Integer], a: Integer, b: Integer, q: Integer) -> Li
       b.value() * at.d - q.value() * at.n,
     )
   } by {
-    forms.cubic_form(weights, Pair {
+    homogeneous.cubic_written_out(weights, Pair {
       n: q.value() * at.n - a.value() * at.d,
       d: b.value() * at.d - q.value() * at.n,
     })
@@ -113,10 +113,10 @@ fn bernstein_terms(weights: [Integer], a: Integer, b: Integer, q: Integer) -> Li
 
   past = [a.neg(), q]
   left = [b, q.neg()]
-  prove every at: Pair { form_at(past, at) == q.value() * at.n - a.value() * at.d }
-  prove every at: Pair { form_at(left, at) == b.value() * at.d - q.value() * at.n }
+  prove every at: Pair { value_at(past, at) == q.value() * at.n - a.value() * at.d }
+  prove every at: Pair { value_at(left, at) == b.value() * at.d - q.value() * at.n }
 
-  forms.substituted(weights, past, left)
+  homogeneous.substituted(weights, past, left)
 }
 
 spec fn Polynomial.touches_whole(

@@ -1,7 +1,7 @@
 // Why the weights that `Polynomial.hermite` works out give a cubic the values and slopes that it's
 // asked for. Nothing here runs.
 
-import ../forms { Pair }
+import ../homogeneous { Pair }
 import ./cubic { height, same_values_touch, steepness, touches, written_out }
 import ./formula { Formula }
 import ./ratio { Ratio }

@@ -1,22 +1,22 @@
-// Polynomials with whole coefficients, in homogeneous form. The terms [a, b, c] stand for
+// Homogeneous polynomials in two variables, with whole coefficients. The terms [a, b, c] stand for
 // a·d² + b·n·d + c·n², which is a + b·x + c·x² at x = n/d with its denominator multiplied out. So
 // the inner loops of the package never have to reduce a fraction.
 
 import big { Integer }
 import ./fraction { exact_quotient }
 
-// The values of a form's two variables, which may be of any size.
+// The values of a polynomial's two variables, which may be of any size.
 pub spec data Pair { n: Int, d: Int }
 
-pub spec fn form_at(terms: [Integer], at: Pair) -> Int {
+pub spec fn value_at(terms: [Integer], at: Pair) -> Int {
   if terms.size == 0 { return 0 }
   last = terms.size - 1
-  form_at(terms[..last], at) * at.d + terms[last].value() * at.n.power(last)
+  value_at(terms[..last], at) * at.d + terms[last].value() * at.n.power(last)
 }
 
-// Returns the form's value at n and d.
+// Returns the polynomial's value at n and d.
 pub fn evaluate(terms: [Integer], n: Integer, d: Integer) -> Integer {
-  claim result.value() == form_at(terms, Pair { n: n.value(), d: d.value() })
+  claim result.value() == value_at(terms, Pair { n: n.value(), d: d.value() })
 
   var total = Integer.from_int(0), power = Integer.from_int(1)
   for i, term in terms {
@@ -31,7 +31,7 @@ pub fn evaluate(terms: [Integer], n: Integer, d: Integer) -> Integer {
 
 fn zeros(size: Size) -> List<Integer> {
   claim result.size == size
-  claim every at: Pair { form_at(result, at) == 0 }
+  claim every at: Pair { value_at(result, at) == 0 }
 
   var terms = List<Integer>()
   for i in 0..size {
@@ -48,11 +48,11 @@ fn add_multiple(edit total: List<Integer>, terms: [Integer], factor: Integer) {
   require terms.size <= total.size
   claim total.size == old total.size
   claim every at: Pair {
-    form_at(total, at)
-      == form_at(old total, at)
-        + factor.value() * at.n.power(total.size - terms.size) * form_at(terms, at)
+    value_at(total, at)
+      == value_at(old total, at)
+        + factor.value() * at.n.power(total.size - terms.size) * value_at(terms, at)
   } by {
-    adding_terms_adds_forms(old total, total, terms, factor.value(), at)
+    adding_terms_adds_values(old total, total, terms, factor.value(), at)
   }
 
   offset = total.size - terms.size
@@ -67,19 +67,20 @@ fn add_multiple(edit total: List<Integer>, terms: [Integer], factor: Integer) {
   }
 }
 
-// Returns a·left + b·right, for two forms of one size.
+// Returns a·left + b·right, for two polynomials of one size.
 pub fn combination(a: Integer, left: [Integer], b: Integer, right: [Integer]) -> List<Integer> {
   require left.size == right.size
   claim result.size == left.size
   claim every at: Pair {
-    form_at(result, at) == a.value() * form_at(left, at) + b.value() * form_at(right, at)
+    value_at(result, at) == a.value() * value_at(left, at) + b.value() * value_at(right, at)
   }
 
   var total = List<Integer>()
   for i, term in left {
     invariant total.size == i
     invariant every at: Pair {
-      form_at(total, at) == a.value() * form_at(left[..i], at) + b.value() * form_at(right[..i], at)
+      value_at(total, at)
+        == a.value() * value_at(left[..i], at) + b.value() * value_at(right[..i], at)
     }
 
     total.push(a.mul(term).add(b.mul(right[i])))
@@ -92,14 +93,14 @@ pub fn product(left: [Integer], right: [Integer]) -> List<Integer> {
   require right.size > 0
   claim result.size == left.size + right.size - 1
   claim every at: Pair {
-    form_at(result, at) == form_at(left, at) * form_at(right, at)
+    value_at(result, at) == value_at(left, at) * value_at(right, at)
   }
 
   var total = zeros(right.size - 1)
   for i, term in left {
     invariant total.size == i + right.size - 1
     invariant every at: Pair {
-      form_at(total, at) == form_at(left[..i], at) * form_at(right, at)
+      value_at(total, at) == value_at(left[..i], at) * value_at(right, at)
     }
 
     pad(edit total, total.size + 1)
@@ -120,7 +121,7 @@ fn pad(edit terms: List<Integer>, size: Int) {
   require terms.size <= size
   claim terms.size == size and is_padding(old terms, terms)
   claim every at: Pair {
-    form_at(terms, at) == form_at(old terms, at) * at.d.power(size - old terms.size)
+    value_at(terms, at) == value_at(old terms, at) * at.d.power(size - old terms.size)
   }
 
   while terms.size < size {
@@ -134,28 +135,28 @@ pub fn padded(take terms: List<Integer>, size: Int) -> List<Integer> {
   require terms.size <= size
   claim result.size == size and is_padding(old terms, result)
   claim every at: Pair {
-    form_at(result, at) == form_at(old terms, at) * at.d.power(size - old terms.size)
+    value_at(result, at) == value_at(old terms, at) * at.d.power(size - old terms.size)
   }
 
   pad(edit terms, size)
   terms
 }
 
-// Puts two linear forms in place of the variables n and d.
+// Puts two linear polynomials in place of the variables n and d.
 pub fn substituted(terms: [Integer], for_n: [Integer], for_d: [Integer]) -> List<Integer> {
   require for_n.size == 2, for_d.size == 2
   claim result.size == terms.size
   claim every at: Pair {
-    form_at(result, at) == form_at(terms, Pair { n: form_at(for_n, at), d: form_at(for_d, at) })
+    value_at(result, at) == value_at(terms, Pair { n: value_at(for_n, at), d: value_at(for_d, at) })
   }
 
   var total = List<Integer>(), power = [Integer.from_int(1)].list()
   for i, term in terms {
     invariant total.size == i and power.size == i + 1
-    invariant every at: Pair { form_at(power, at) == form_at(for_n, at).power(i) }
+    invariant every at: Pair { value_at(power, at) == value_at(for_n, at).power(i) }
     invariant every at: Pair {
-      form_at(total, at)
-        == form_at(terms[..i], Pair { n: form_at(for_n, at), d: form_at(for_d, at) })
+      value_at(total, at)
+        == value_at(terms[..i], Pair { n: value_at(for_n, at), d: value_at(for_d, at) })
     }
 
     total = product(total, for_d)
@@ -170,13 +171,13 @@ pub fn substituted(terms: [Integer], for_n: [Integer], for_d: [Integer]) -> List
 pub fn divided(terms: [Integer], factor: Integer) -> List<Integer> {
   claim result.size == terms.size
   claim every i, term in terms { result[i].value() * factor.value() == term.value() }
-  claim every at: Pair { form_at(result, at) * factor.value() == form_at(terms, at) }
+  claim every at: Pair { value_at(result, at) * factor.value() == value_at(terms, at) }
 
   var quotients = List<Integer>()
   for i, term in terms {
     invariant quotients.size == i
     invariant every at: Pair {
-      form_at(quotients, at) * factor.value() == form_at(terms[..i], at)
+      value_at(quotients, at) * factor.value() == value_at(terms[..i], at)
     }
 
     quotients.push(exact_quotient(term, factor))
@@ -185,7 +186,7 @@ pub fn divided(terms: [Integer], factor: Integer) -> List<Integer> {
   quotients
 }
 
-proof fn adding_terms_adds_forms(
+proof fn adding_terms_adds_values(
   before: [Integer],
   after: [Integer],
   terms: [Integer],
@@ -203,36 +204,37 @@ proof fn adding_terms_adds_forms(
 
   decreases before.size
 
-  claim form_at(after, at) == form_at(before, at) + factor * at.n.power(offset) * form_at(terms, at)
+  claim value_at(after, at)
+    == value_at(before, at) + factor * at.n.power(offset) * value_at(terms, at)
 
   if before.size > 0 {
     last = before.size - 1
     if terms.size > 0 {
-      adding_terms_adds_forms(before[..last], after[..last], terms[..terms.size - 1], factor, at)
+      adding_terms_adds_values(before[..last], after[..last], terms[..terms.size - 1], factor, at)
       power_of_sum(at.n, offset, terms.size - 1)
     } else {
-      adding_terms_adds_forms(before[..last], after[..last], terms, factor, at)
+      adding_terms_adds_values(before[..last], after[..last], terms, factor, at)
     }
   }
 }
 
-// Multiplying both variables by a factor multiplies a form by a power of it.
+// Multiplying both variables by a factor multiplies a polynomial by a power of it.
 pub proof fn is_homogeneous(terms: [Integer], at: Pair, factor: Int) {
   require terms.size > 0
   decreases terms.size
-  claim form_at(terms, Pair { n: at.n * factor, d: at.d * factor })
-    == form_at(terms, at) * factor.power(terms.size - 1)
+  claim value_at(terms, Pair { n: at.n * factor, d: at.d * factor })
+    == value_at(terms, at) * factor.power(terms.size - 1)
 
   power_of_product(at.n, factor, terms.size - 1)
   if terms.size > 1 { is_homogeneous(terms[..terms.size - 1], at, factor) }
 }
 
-// Where neither variable is negative, larger terms make a larger form.
+// Where neither variable is negative, larger terms make a larger value.
 pub proof fn order_carries_over(a: Int, small: [Integer], b: Int, large: [Integer], at: Pair) {
   require small.size == large.size, at.n >= 0, at.d >= 0
   require every i in 0..small.size { a * small[i].value() <= b * large[i].value() }
   decreases small.size
-  claim a * form_at(small, at) <= b * form_at(large, at)
+  claim a * value_at(small, at) <= b * value_at(large, at)
 
   if small.size > 0 {
     last = small.size - 1
@@ -241,24 +243,24 @@ pub proof fn order_carries_over(a: Int, small: [Integer], b: Int, large: [Intege
   }
 }
 
-pub proof fn linear_form(terms: [Integer], at: Pair) {
+pub proof fn linear_written_out(terms: [Integer], at: Pair) {
   require terms.size == 2
-  claim form_at(terms, at) == terms[0].value() * at.d + terms[1].value() * at.n
+  claim value_at(terms, at) == terms[0].value() * at.d + terms[1].value() * at.n
 }
 
-pub proof fn cubic_form(terms: [Integer], at: Pair) {
+pub proof fn cubic_written_out(terms: [Integer], at: Pair) {
   require terms.size == 4
-  claim form_at(terms, at)
+  claim value_at(terms, at)
     == terms[0].value() * at.d * at.d * at.d
       + terms[1].value() * at.n * at.d * at.d
       + terms[2].value() * at.n * at.n * at.d
       + terms[3].value() * at.n * at.n * at.n
 
-  prove form_at(terms, at)
+  prove value_at(terms, at)
       == terms[0].value() * at.d * at.d * at.d
         + terms[1].value() * at.n * at.d * at.d
         + terms[2].value() * at.n * at.n * at.d
         + terms[3].value() * at.n * at.n * at.n by {
-    unfold form_at(terms, at) 5
+    unfold value_at(terms, at) 5
   }
 }
