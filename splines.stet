@@ -207,10 +207,9 @@ pub fn Spline.from_pieces(breaks: [Fraction], polynomials: [List<Fraction>]) -> 
   from_curve(Piecewise.new(pieces, breaks[polynomials.size]))
 }
 
-// Every Spline is made here. Each call claims that it only overflows if this fails, and that it
-// only hands this its own result. So no curve along the way can cause an overflow. Only `integral`
-// and the exact `smoothest` can find one sooner, as they work out their coefficients, and a table
-// that has too long a y.
+// Makes every Spline, and fails with :overflow at the form's first coefficient that's too long. A
+// call only hands it the curve that it's about to return, never one along the way. Each call's
+// claims list where its overflows can come from.
 fn assemble(take form: BSpline, take curve: Piecewise) -> Spline fails Problem {
   spec coefficients = old form.coefficients
 

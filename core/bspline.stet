@@ -85,6 +85,7 @@ pub spec fn is_clamped(knots: [Fraction], degree: Int) -> Bool {
     }
 }
 
+// Says whether the knots never fall. Neighbors may be equal.
 pub spec fn in_order(knots: [Fraction]) -> Bool {
   every j in 0..knots.size {
     every i in 0..j { knots[i].value().at_most(knots[j].value()) }

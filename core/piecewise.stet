@@ -13,7 +13,7 @@ pub data Piece { start: Fraction, polynomial: Polynomial }
 
 // The last piece holds up to the end, and at it.
 pub type Piecewise { pub readonly pieces: List<Piece>, pub readonly end: Fraction }
-  claim @pieces.size > 0 and in_order(@pieces)
+  claim @pieces.size > 0 and strictly_in_order(@pieces)
   claim not @end.value().at_most(@pieces[@pieces.size - 1].start.value())
 
 // The two sides of a point. They only differ where a piece starts.
@@ -70,7 +70,8 @@ pub spec fn Piece.has_started(self, side: Side, x: Ratio) -> Bool {
   }
 }
 
-spec fn in_order(pieces: [Piece]) -> Bool {
+// Says whether each piece starts after the one before it. Unlike knots, no two may share an x.
+spec fn strictly_in_order(pieces: [Piece]) -> Bool {
   every i in 1..pieces.size {
     not pieces[i].start.value().at_most(pieces[i - 1].start.value())
   }

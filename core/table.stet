@@ -25,6 +25,7 @@ pub spec fn is_table(points: [Point]) -> Bool {
     and every i in 0..points.size { rises_to(points, i) or rises_to(points, i + 1) }
 }
 
+// Says whether x never falls. Neighbors may share one.
 pub spec fn in_order(points: [Point]) -> Bool {
   every j in 0..points.size {
     every i in 0..j { points[i].x.value().at_most(points[j].x.value()) }

@@ -4,7 +4,7 @@
 part of piecewise
 
 pub proof fn piece_holds(pieces: [Piece], index: Int, side: Side, x: Ratio) {
-  require in_order(pieces), 0 <= index < pieces.size, holds_at(pieces, index, side, x)
+  require strictly_in_order(pieces), 0 <= index < pieces.size, holds_at(pieces, index, side, x)
   decreases pieces.size
   claim polynomial_of(pieces, side, x) == pieces[index].polynomial
 
@@ -52,7 +52,7 @@ pub proof fn integral_is_smoother(integral: Piecewise, curve: Piecewise, x: Rati
 
 // Where the two sides of x have different pieces, the second one starts at x.
 pub proof fn sides_meet_at_start(pieces: [Piece], x: Ratio) {
-  require pieces.size > 0, in_order(pieces)
+  require pieces.size > 0, strictly_in_order(pieces)
 
   spec before = index_of(pieces, :before, x)
   spec after = index_of(pieces, :after, x)
@@ -67,7 +67,7 @@ pub proof fn sides_meet_at_start(pieces: [Piece], x: Ratio) {
 }
 
 pub proof fn starts_rise(pieces: [Piece], i: Int, j: Int) {
-  require in_order(pieces), 0 <= i <= j < pieces.size
+  require strictly_in_order(pieces), 0 <= i <= j < pieces.size
   decreases j
   claim pieces[i].start.value().at_most(pieces[j].start.value())
 
