@@ -3,6 +3,7 @@
 
 import random
 import splines { Fraction, Spline }
+import ./timing { timed }
 
 const count = 2000
 
@@ -32,6 +33,14 @@ fn source(xs: [Fraction], run: Int) -> Spline {
 // The answer is to be the curve that's expected, or an overflow at that index.
 type Answer = curve(Spline) | overflow(Int)
 
+fn draw(points: [(Fraction, Fraction)], start_slope: Fraction?, end_slope: Fraction?) -> Answer {
+  fitted = Spline.smoothest(points, "0", start_slope, end_slope) catch :overflow(index) {
+    return :overflow(index)
+  }
+
+  :curve(fitted.spline)
+}
+
 fn check(
   name: Str,
   expected: Answer,
@@ -39,17 +48,8 @@ fn check(
   start_slope: Fraction? = none,
   end_slope: Fraction? = none,
 ) {
-  started = Clock.monotonic()
-  answer = Answer.curve(
-    Spline.smoothest(points, "0", start_slope, end_slope).spline
-  ) catch :overflow(index) {
-    Answer.overflow(index)
-  }
-
-  taken = Clock.monotonic() - started
-  Console.print("{name.pad_end(40)}{taken.ms()} ms")
+  answer = timed(name, () => draw(points, start_slope, end_slope), limit: 10s).answer
   if answer != expected { panic("{name} has the wrong answer") }
-  if taken > 10s { panic("{name} took {taken.ms()} ms") }
 }
 
 fn main() {

@@ -2,6 +2,7 @@
 // nearly all of its knots, in a time that grows about in step with them.
 
 import splines { Fraction, Spline }
+import ./timing { timed }
 
 table Kind      | tolerance: Str | most_knots: Int {
   polyline      | "0.99999"      | 10
@@ -36,22 +37,21 @@ fn Flicker.curve(self, count: Int) -> Spline {
   }
 }
 
-fn Flicker.time_to_thin(self, count: Int) -> Duration {
+// Checks that nearly all the knots go, and returns how long that took.
+fn Flicker.thin(self, count: Int) -> Duration {
   curve = @curve(count)
   tolerance = Fraction.parse(@kind.tolerance) else panic("a tolerance is a decimal")
-  started = Clock.monotonic()
-  knots = curve.thinned(tolerance).spline.knots().size
-  taken = Clock.monotonic() - started
-  Console.print("{self}: {count} points thin to {knots} knots in {taken.ms()} ms")
-  if knots > @kind.most_knots { panic("too many knots are left") }
-  taken
+  run = timed("{self}, {count} points", () => curve.thinned(tolerance))
+  knots = run.answer.spline.knots().size
+  if knots > @kind.most_knots { panic("{knots} knots are left, which is too many") }
+  run.taken
 }
 
 // Eight times the points take about ten times as long, and would take 64 if time grew as the
 // square.
 fn Flicker.keeps_pace(self) -> Bool {
-  allowed = min(@time_to_thin(500) * 30, 10s)
-  @time_to_thin(4000) <= allowed
+  allowed = min(@thin(500) * 30, 10s)
+  @thin(4000) <= allowed
 }
 
 fn main() -> u8 {

@@ -4,6 +4,7 @@
 
 import random
 import splines { Fraction, Spline }
+import ./timing { timed }
 
 // A slow wave with a little noise, whose coefficients are decimals. Its knots are about a second
 // apart, and are timed by a clock with this many ticks in a millisecond.
@@ -29,55 +30,34 @@ fn usage() -> u8 {
   2
 }
 
-fn timed<T, E>(name: Str, work: fn() -> T fails E) -> T fails E {
-  started = Clock.monotonic()
-  answer = work()
-  Console.print("{name.pad_end(12)}{(Clock.monotonic() - started).ms()} ms")
-  answer
-}
-
-// Says whether a call returns or fails within the time allowed.
-fn keeps_pace<T, E>(name: Str, allowed: Duration, work: fn() -> T fails E) -> Bool {
-  started = Clock.monotonic()
-  _ = work() catch _ {}
-  taken = Clock.monotonic() - started
-  if taken > allowed {
-    Log.line("{name} took {taken.ms()} ms, and was allowed {allowed.ms()}")
-  }
-
-  taken <= allowed
-}
-
 // With knots in microseconds, each piece of a product has denominators of its own, and a number
 // that takes in all the pieces is as long as the curve. A call that works with one of those for
 // every piece takes hundreds of times as long as the product did, and the others take a few times
 // at most.
-fn every_call_keeps_pace(spans: Int, points: [Fraction]) -> Bool {
+fn check_unlike_numbers(spans: Int, points: [Fraction]) {
   a = wave(spans, 1, ticks: 1000)
   b = wave(spans, 2, ticks: 1000)
-  started = Clock.monotonic()
-  curve = a.mul(b)
-  allowed = (Clock.monotonic() - started) * 40 + 1s
+  product = timed("unlike product", () => a.mul(b))
+  curve = product.answer
+  limit = product.taken * 40 + 1s
 
-  [
-    keeps_pace(
-      "new",
-      allowed,
-      () => Spline.new(curve.degree(), curve.knots(), curve.coefficients()),
-    ),
-    keeps_pace("at", allowed, () => points.map(x => curve.at(x))),
-    keeps_pace("joints", allowed, () => curve.joints()),
-    keeps_pace("with_knots", allowed, () => curve.with_knots(points)),
-    keeps_pace("with_degree", allowed, () => curve.with_degree(7)),
-    keeps_pace("restricted", allowed, () => curve.restricted("1/2", curve.end())),
-    keeps_pace("add", allowed, () => curve.add(a)),
-    keeps_pace("mul", allowed, () => curve.mul(a)),
-    keeps_pace("derivative", allowed, () => curve.derivative()),
-    keeps_pace("integral", allowed, () => curve.integral()),
-    keeps_pace("area", allowed, () => curve.integral_over(curve.start(), curve.end())),
-    keeps_pace("bounds", allowed, () => curve.bounds(curve.start(), curve.end(), "0.000001")),
-    keeps_pace("thinned", allowed, () => a.thinned("0.01")),
-  ].all(kept => kept)
+  _ = timed("new", () => Spline.new(curve.degree(), curve.knots(), curve.coefficients()), limit)
+  _ = timed("at", () => points.map(x => curve.at(x)), limit)
+  _ = timed("joints", () => curve.joints(), limit)
+  _ = timed("with_knots", () => curve.with_knots(points), limit)
+  _ = timed("with_degree", () => curve.with_degree(7), limit)
+  _ = timed("restricted", () => curve.restricted("1/2", curve.end()), limit)
+  _ = timed("add", () => curve.add(a), limit)
+  _ = timed("mul", () => curve.mul(a), limit)
+  _ = timed("derivative", () => curve.derivative(), limit)
+  _ = timed("integral", () => integral_if_it_fits(curve), limit)
+  _ = timed("area", () => curve.integral_over(curve.start(), curve.end()), limit)
+  _ = timed("bounds", () => curve.bounds(curve.start(), curve.end(), "0.000001"), limit)
+  _ = timed("thinned", () => a.thinned("0.01"), limit)
+}
+
+fn integral_if_it_fits(curve: Spline) -> Spline? {
+  curve.integral() catch :overflow(_) { return none }
 }
 
 fn main() -> u8 {
@@ -87,18 +67,18 @@ fn main() -> u8 {
 
   tolerance: Fraction = "0.01"
   points = List.filled_by(spans, i => Fraction.new(7 * i + 3, 7))
-  a = timed("new", () => wave(spans, 1))
+  a = timed("new", () => wave(spans, 1)).answer
   b = wave(spans, 2)
   _ = timed("at", () => points.map(x => a.at(x)))
-  finer = timed("with_knots", () => a.with_knots(points))
-  simple = timed("simplified", () => finer.simplified())
-  sum = timed("add", () => a.add(b))
-  product = timed("mul", () => a.mul(b))
-  slope = timed("derivative", () => product.derivative())
-  integral = timed("integral", () => a.integral())
+  finer = timed("with_knots", () => a.with_knots(points)).answer
+  simple = timed("simplified", () => finer.simplified()).answer
+  sum = timed("add", () => a.add(b)).answer
+  product = timed("mul", () => a.mul(b)).answer
+  slope = timed("derivative", () => product.derivative()).answer
+  integral = timed("integral", () => a.integral()).answer
   _ = timed("area", () => a.integral_over(a.start(), a.end()))
-  bounds = timed("bounds", () => product.bounds(a.start(), a.end(), "0.000001"))
-  thin = timed("thinned", () => a.thinned(tolerance)).spline
+  bounds = timed("bounds", () => product.bounds(a.start(), a.end(), "0.000001")).answer
+  thin = timed("thinned", () => a.thinned(tolerance)).answer.spline
   Console.print("thinning kept {thin.joints().size} of {a.joints().size} joints")
 
   a_slope = integral.derivative().derivative()
@@ -116,5 +96,6 @@ fn main() -> u8 {
     }
   }
 
-  if every_call_keeps_pace(spans, points) { 0 } else { 1 }
+  check_unlike_numbers(spans, points)
+  0
 }

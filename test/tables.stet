@@ -3,8 +3,12 @@
 
 import random
 import splines { Fraction, Spline }
+import ./timing { timed }
 
 const count = 10_000
+
+// Each call takes under a second. This leaves room for a slow and busy machine.
+const limit = 15s
 
 // Gaps run from a millionth to 100. About one point in `run` is followed by a split.
 fn readings(run: Int) -> List<(Fraction, Fraction)> {
@@ -30,24 +34,14 @@ fn largest_miss(curve: Spline, points: [(Fraction, Fraction)]) -> Fraction {
   largest
 }
 
-// Each call takes under a second. The limit leaves room for a slow and busy machine.
-fn timed<T, E>(name: Str, work: fn() -> T fails E) -> T fails E {
-  started = Clock.monotonic()
-  answer = work()
-  taken = Clock.monotonic() - started
-  Console.print("{name.pad_end(15)}{taken.ms()} ms")
-  if taken > 15s { panic("{name} takes seconds at most") }
-  answer
-}
-
 fn main() -> u8 {
   tolerance: Fraction = "0.000000001"
   for run in [Int.max_value(), 3] {
     points = readings(run)
-    shape = timed("shape_keeping", () => Spline.shape_keeping(points))
-    at_rest = timed("with slopes", () => Spline.shape_keeping(points, "0", "0"))
-    fitted = timed("smoothest", () => Spline.smoothest(points, tolerance))
-    _ = timed("integral", () => fitted.spline.integral())
+    shape = timed("shape_keeping", () => Spline.shape_keeping(points), limit).answer
+    at_rest = timed("with slopes", () => Spline.shape_keeping(points, "0", "0"), limit).answer
+    fitted = timed("smoothest", () => Spline.smoothest(points, tolerance), limit).answer
+    _ = timed("integral", () => fitted.spline.integral(), limit)
 
     is_right = largest_miss(shape, points).is_zero()
       and largest_miss(at_rest, points).is_zero()
