@@ -1,5 +1,5 @@
 import splines { Fraction, Joint, Spline }
-import ./model { Sketch, power_of_two }
+import ./helpers/model { Sketch, power_of_two }
 
 fn line(from: Fraction, to: Fraction) -> Spline { Spline.new(1, ["0", "0", "2", "2"], [from, to]) }
 

@@ -1,5 +1,5 @@
 import splines { Bounds, Fraction, Spline }
-import ./model { Place, Sketch }
+import ./helpers/model { Place, Sketch }
 
 test "the B-splines stay within the bounds" (sketch: Sketch, a: Place, b: Place, is_tight: Bool) {
   spline = sketch.spline()

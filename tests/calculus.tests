@@ -1,5 +1,5 @@
 import splines { Fraction, Joint, Spline }
-import ./model { Place, Sketch }
+import ./helpers/model { Place, Sketch }
 
 test "a derivative is that of the B-splines" (sketch: Sketch) {
   spline = sketch.spline()

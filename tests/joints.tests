@@ -1,5 +1,5 @@
 import splines { Fraction, Joint, Spline }
-import ./model { Sketch }
+import ./helpers/model { Sketch }
 
 test "a joint is as smooth as the derivatives on its two sides agree" (sketch: Sketch) {
   spline = sketch.spline()

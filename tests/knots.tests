@@ -1,5 +1,5 @@
 import splines { Fraction, Spline }
-import ./model { Place, Sketch }
+import ./helpers/model { Place, Sketch }
 
 type Places = List<Place> where it.size <= 4
 type Raise = Int where 0 <= it <= 2

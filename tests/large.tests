@@ -2,7 +2,7 @@
 
 import random
 import splines { Fraction, Joint, Spline }
-import ./model
+import ./helpers/model
 
 data Shape { degree: Int, spans: Int }
 

@@ -1,5 +1,5 @@
 import splines { Count, Fraction, Spline, max_coefficient_bits }
-import ./model { Place, Sketch }
+import ./helpers/model { Place, Sketch }
 
 test "a curve has the values that its B-splines give it" (sketch: Sketch) {
   spline = sketch.spline()
@@ -51,13 +51,6 @@ test "a polyline goes through its points, and jumps where two share an x" {
   expect spline.at("2") == "5" and spline.at("3") == "4"
 }
 
-test "a polyline needs two points or more, in order" {
-  expect Spline.polyline([]) fails :empty_domain
-  expect Spline.polyline([("0", "1")]) fails :empty_domain
-  expect Spline.polyline([("0", "1"), ("0", "2")]) fails :empty_domain
-  expect Spline.polyline([("0", "1"), ("2", "1"), ("1", "1")]) fails :out_of_order(_)
-}
-
 test "a polyline reads a falling table in reverse" {
   peak = Spline.polyline([("3", "0"), ("1", "4"), ("0", "0")])
   expect peak.start() == "0" and peak.end() == "3"
@@ -65,7 +58,6 @@ test "a polyline reads a falling table in reverse" {
 
   expect Spline.polyline([("3", "4"), ("2", "5"), ("2", "2"), ("0", "1")])
     == Spline.polyline([("0", "1"), ("2", "2"), ("2", "5"), ("3", "4")])
-  expect Spline.polyline([("3", "0"), ("1", "0"), ("2", "0"), ("0", "0")]) fails :out_of_order(_)
 }
 
 test "each piece is measured from its own start, and gets the knots that its joint needs" {

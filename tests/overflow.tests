@@ -2,7 +2,7 @@
 // linear, so its result for a magnified curve is known from its result for a small one.
 
 import splines { Fraction, Spline }
-import ./model { Sketch, power_of_two }
+import ./helpers/model { Sketch, power_of_two }
 
 // A Sketch's numerators need 4 bits and its denominators 2, so it always fits when magnified.
 type Exponent = Int where 1014 <= it <= 1020

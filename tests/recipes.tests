@@ -1,7 +1,7 @@
 // The recipes that README.md shows. Their functions are the same as there.
 
 import splines { Fraction, Spline }
-import ./tables { Kind }
+import ./helpers/tables { Kind }
 
 fn is_still_my_move(position: Spline) -> Bool {
   speed = position.derivative()

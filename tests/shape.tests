@@ -1,6 +1,6 @@
 import splines { Fraction, Joint, Spline }
-import ./model
-import ./tables { Side }
+import ./helpers/model
+import ./helpers/tables { Side }
 
 fn slopes(spline: Spline, xs: [Fraction]) -> List<Fraction> {
   slope = spline.derivative()

@@ -1,6 +1,6 @@
 import splines { Fraction, Joint, Spline }
-import ./model
-import ./tables { Side }
+import ./helpers/model
+import ./helpers/tables { Side }
 
 type Slope = Int where -4 <= it <= 4
 type Choice = Int where 0 <= it <= 3

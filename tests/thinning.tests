@@ -1,5 +1,5 @@
 import splines { Fraction, Spline }
-import ./model { Sketch }
+import ./helpers/model { Sketch }
 
 type Quarters = Int where 0 <= it <= 40
 type Degree = Int where 0 <= it <= 4

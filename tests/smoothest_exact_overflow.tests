@@ -2,8 +2,8 @@
 // large. It's linear in y, so the answer for a magnified table is known from that for a small one.
 
 import splines { Fraction, Spline }
-import ./model { power_of_two }
-import ./tables { Side }
+import ./helpers/model { power_of_two }
+import ./helpers/tables { Side }
 
 type Small = Int where -2 <= it <= 2
 type Gap = Int where 1 <= it <= 3

@@ -1,8 +1,8 @@
 // Neighboring rows that are the same count as one.
 
 import splines { Fraction, Joint, Spline }
-import ./model
-import ./tables { Kind, Side }
+import ./helpers/model
+import ./helpers/tables { Kind, Side }
 
 type Few = Int where 0 <= it <= 3
 
