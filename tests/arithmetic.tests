@@ -1,5 +1,6 @@
 import splines { Fraction, Joint, Spline }
-import ./helpers/model { Sketch, power_of_two }
+import ./helpers/model { Sketch }
+import ./helpers/powers { power_of_half, power_of_two }
 
 fn line(from: Fraction, to: Fraction) -> Spline { Spline.new(1, ["0", "0", "2", "2"], [from, to]) }
 
@@ -58,7 +59,7 @@ test "a result that's too large is an overflow" {
 
 test "a large number along the way isn't an overflow" {
   huge = power_of_two(1023)
-  tiny = Fraction.whole(1).div(huge)
+  tiny = power_of_half(1023)
   expect line("0", huge).mul(line(tiny, "0")).coefficients() == ["0", "1/2", "0"]
 }
 

@@ -1,5 +1,6 @@
 import splines { Fraction, Joint, Spline }
 import ./helpers/model { Place, Sketch }
+import ./helpers/powers { power_of_two }
 
 test "a derivative is that of the B-splines" (sketch: Sketch) {
   spline = sketch.spline()
@@ -64,7 +65,7 @@ test "a definite integral can't reach outside the curve" {
 }
 
 test "a derivative or an integral that's too large is an overflow, but an area never is" {
-  huge = model.power_of_two(1023)
+  huge = power_of_two(1023)
   expect Spline.polyline([("0", "0"), ("1/2", huge)]).derivative() fails :overflow(0)
 
   level = Spline.polyline([("0", huge), ("2", huge)])

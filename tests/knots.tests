@@ -1,5 +1,6 @@
 import splines { Fraction, Spline }
 import ./helpers/model { Place, Sketch }
+import ./helpers/powers { power_of_half }
 
 type Places = List<Place> where it.size <= 4
 type Raise = Int where 0 <= it <= 2
@@ -64,13 +65,13 @@ test "curves differ if their values or their domains do" {
 }
 
 test "a degree whose coefficients would be too large is an overflow" {
-  line = Spline.polyline([("0", "0"), ("1", Fraction.whole(1).div(model.power_of_two(1023)))])
+  line = Spline.polyline([("0", "0"), ("1", power_of_half(1023))])
   expect line.with_degree(1) == line
   expect line.with_degree(2) fails :overflow(1)
 }
 
 test "a simpler form can overflow where the given one doesn't" {
-  tiny = Fraction.whole(1).div(model.power_of_two(1023))
+  tiny = power_of_half(1023)
   bend = Spline.new(2, ["-2", "-1", "0", "1", "2", "3"], ["0", "0", tiny])
   expect bend.simplified() fails :overflow(2)
   expect bend.thinned("0") fails :overflow(2)

@@ -3,6 +3,7 @@
 import random
 import splines { Fraction, Joint, Spline }
 import ./helpers/model
+import ./helpers/powers { power_of_two }
 
 data Shape { degree: Int, spans: Int }
 
@@ -169,7 +170,7 @@ test "a large curve is thinned within the tolerance, and no joint is moved or ge
 // Steps whose heights share hardly a factor, so a running total gets 200 bits longer with each.
 // The last ones take the first ones back, except for one step of height 7.
 fn unlike_steps(count: Int) -> Spline {
-  base = model.power_of_two(200)
+  base = power_of_two(200)
   rising = List.filled_by(count, i => Fraction.whole(1).div(base.add(Fraction.whole(i))))
   heights = rising + [Fraction.whole(7)] + rising.map(height => height.negated())
   Spline.new(0, List.filled_by(heights.size + 1, i => Fraction.whole(i)), heights)

@@ -2,7 +2,8 @@
 // linear, so its result for a magnified curve is known from its result for a small one.
 
 import splines { Fraction, Spline }
-import ./helpers/model { Sketch, power_of_two }
+import ./helpers/model { Sketch }
+import ./helpers/powers { power_of_half, power_of_two }
 
 // A Sketch's numerators need 4 bits and its denominators 2, so it always fits when magnified.
 type Exponent = Int where 1014 <= it <= 1020
@@ -48,11 +49,7 @@ test "a call overflows just if its result does, and names the first such coeffic
   exponent: Exponent,
   shrinks: Bool,
 ) {
-  factor = if shrinks {
-    Fraction.whole(1).div(power_of_two(exponent))
-  } else {
-    power_of_two(exponent)
-  }
+  factor = if shrinks { power_of_half(exponent) } else { power_of_two(exponent) }
 
   a = first.spline()
   b = second.spline()
@@ -73,7 +70,7 @@ test "a result that fits is returned, even if a related curve doesn't fit" {
   expect steep.sub(steep) == Spline.new(0, ["0", "1"], ["0"])
 
   // Its simplest form has a coefficient of half of `tiny`.
-  tiny = Fraction.whole(1).div(huge)
+  tiny = power_of_half(1023)
   bend = Spline.new(2, ["-2", "-1", "0", "1", "2", "3"], ["0", "0", tiny])
   expect bend.simplified() fails :overflow(2)
   expect bend.derivative() == Spline.polyline([("0", "0"), ("1", tiny)])

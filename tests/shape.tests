@@ -1,5 +1,6 @@
 import splines { Fraction, Joint, Spline }
 import ./helpers/model
+import ./helpers/powers { power_of_half }
 import ./helpers/tables { Side }
 
 fn slopes(spline: Spline, xs: [Fraction]) -> List<Fraction> {
@@ -123,14 +124,14 @@ test "a bad table is reported first, then the start, then the end, and then an o
   points = tables.level(["0", "1", "2"])
   expect turns_back_after(points, "1", "1") == "0"
 
-  tiny = Fraction.whole(1).div(model.power_of_two(1024))
+  tiny = power_of_half(1024)
   rising: List<(Fraction, Fraction)> = [("0", "0"), ("1", "1"), ("2", "2")]
   expect turns_back_after(rising, tiny, "-1") == "1"
   expect Spline.shape_keeping(rising, tiny) fails :overflow(1)
 }
 
 test "a curve overflows if a coefficient does, though its points fit" {
-  tiny = Fraction.whole(1).div(model.power_of_two(1023))
+  tiny = power_of_half(1023)
   expect Spline.shape_keeping([("0", "0"), ("1", tiny), ("2", "1")]) fails :overflow(1)
 }
 

@@ -1,5 +1,6 @@
 import splines { Fraction, Joint, Spline }
 import ./helpers/model
+import ./helpers/powers { power_of_half }
 import ./helpers/tables { Side }
 
 type Slope = Int where -4 <= it <= 4
@@ -116,7 +117,7 @@ test "with a tolerance, the curve through 200 uneven points fits" {
 }
 
 test "a tolerance that's too fine to round to doesn't make a short curve overflow" {
-  tolerance = Fraction.whole(1).div(model.power_of_two(each(500, 1000, 1010, 1020, 2000)))
+  tolerance = power_of_half(each(500, 1000, 1010, 1020, 2000))
   expect Spline.smoothest(uneven(6), tolerance).miss.is_at_most(tolerance)
 }
 

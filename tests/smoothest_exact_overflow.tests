@@ -2,7 +2,7 @@
 // large. It's linear in y, so the answer for a magnified table is known from that for a small one.
 
 import splines { Fraction, Spline }
-import ./helpers/model { power_of_two }
+import ./helpers/powers { power_of_half, power_of_two }
 import ./helpers/tables { Side }
 
 type Small = Int where -2 <= it <= 2
@@ -77,14 +77,14 @@ test "the index leaves out the knots and the degree that a curve doesn't need" (
 }
 
 test "straight sides only overflow as cubics if another side bends" {
-  tiny = Fraction.whole(1).div(power_of_two(1023))
+  tiny = power_of_half(1023)
   lines: List<(Fraction, Fraction)> = [("0", "0"), ("1", tiny), ("1", "1"), ("2", "2")]
   expect Spline.smoothest(lines, "0").spline == Spline.polyline(lines)
   expect Spline.smoothest(lines, "0", end_slope: "0") fails :overflow(1)
 }
 
 test "a parabola that fits is returned, though it would overflow as a cubic" {
-  tiny = Fraction.whole(1).div(power_of_two(1023))
+  tiny = power_of_half(1023)
   points: List<(Fraction, Fraction)> = [("0", "0"), ("1", tiny)]
   parabola = Spline.smoothest(points, "0", start_slope: "0", end_slope: tiny.mul("2")).spline
   expect parabola.degree() == 2 and parabola.coefficients() == ["0", "0", tiny]

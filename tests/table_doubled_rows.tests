@@ -1,14 +1,14 @@
 // Neighboring rows that are the same count as one.
 
 import splines { Fraction, Joint, Spline }
-import ./helpers/model
+import ./helpers/powers { power_of_two }
 import ./helpers/tables { Kind, Side }
 
 type Few = Int where 0 <= it <= 3
 
 // The last of these is too long for a coefficient.
 fn height(choice: Few) -> Fraction {
-  if choice == 3 { model.power_of_two(1024) } else { Fraction.whole(choice) }
+  if choice == 3 { power_of_two(1024) } else { Fraction.whole(choice) }
 }
 
 fn expect_repeats_change_nothing(points: [(Fraction, Fraction)], extra: [Few]) {
@@ -78,7 +78,7 @@ test "a refusal goes by the rows that remain" {
   expect kind.refusal([("0", "0"), ("0", "1"), ("1", "2")])
     == "the knot at 0 is repeated more than degree + 1 times"
 
-  huge = model.power_of_two(1024)
+  huge = power_of_two(1024)
   expect kind.draw([("0", "0"), ("0", "0"), ("1", huge), ("2", "1")]) fails :overflow(1)
 }
 
@@ -96,7 +96,7 @@ test "a table can fall, split and have a doubled row all at once" {
   expect curve.at("5/2") == "87/20" and curve.at("7/2") == "36/5"
   expect Spline.shape_keeping(points, "0", "-1") fails :turns_back(x) and x == "3"
 
-  points[0].1 = model.power_of_two(1024)
+  points[0].1 = power_of_two(1024)
   expect each(Kind.all).draw(points) fails :overflow(4)
 }
 

@@ -1,7 +1,7 @@
 // The tables that every way of drawing one refuses.
 
 import splines { Fraction, Spline }
-import ./helpers/model
+import ./helpers/powers { power_of_half }
 import ./helpers/tables { Kind }
 
 type Few = Int where 0 <= it <= 4
@@ -28,7 +28,7 @@ test "a table needs two points or more, in order, with a side on each hand of a 
 }
 
 test "a y that's too long for a polyline is refused" {
-  tiny = Fraction.whole(1).div(model.power_of_two(1024))
+  tiny = power_of_half(1024)
   expect each(Kind.all).refusal([("0", "0"), ("1", tiny), ("2", "1")])
     == "coefficient 1 needs more than 1024 bits"
 }

@@ -1,5 +1,6 @@
 import splines { Fraction, Spline }
 import ./helpers/model { Sketch }
+import ./helpers/powers { power_of_half }
 
 type Quarters = Int where 0 <= it <= 40
 type Degree = Int where 0 <= it <= 4
@@ -98,7 +99,7 @@ test "a negative tolerance is refused" { expect slope(1).thinned("-0.1") fails :
 
 test "a thinned curve whose coefficients are too large is an overflow" {
   // The steps would meet halfway, and this tolerance is too fine for rounding to shorten that.
-  tiny = Fraction.whole(1).div(model.power_of_two(1023))
+  tiny = power_of_half(1023)
   steps = Spline.new(0, ["0", "1", "2"], ["0", tiny])
   expect steps.thinned(tiny.div("4")).spline == steps
   expect steps.thinned(tiny) fails :overflow(0)

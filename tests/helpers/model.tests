@@ -1,7 +1,6 @@
 // Generated curves, and the textbook definition of a B-spline to judge them by. It shares only
 // Fraction with the package.
 
-import big { Integer }
 import splines { Fraction, Joint, Spline }
 
 type Degree = Int where 0 <= it <= 3
@@ -24,10 +23,6 @@ pub fn breaks() -> List<Fraction> { ["-1", "-1/2", "1/3", "1", "2"] }
 // Returns a point of the domain, which may be an end, a place for a knot, or neither.
 pub fn point(place: Place) -> Fraction {
   if place == 5 { "1/3" } else { Fraction.new(place - 4, 4) }
-}
-
-pub fn power_of_two(exponent: Size) -> Fraction {
-  Fraction.from_integers(Integer.from_int(1).shl(exponent), Integer.from_int(1))
 }
 
 pub fn Sketch.spline(self) -> Spline {
