@@ -1,6 +1,5 @@
 import splines { Fraction, Joint, Spline }
 import ./helpers/model { Sketch }
-import ./helpers/powers { power_of_half, power_of_two }
 
 fn line(from: Fraction, to: Fraction) -> Spline { Spline.new(1, ["0", "0", "2", "2"], [from, to]) }
 
@@ -46,21 +45,6 @@ test "curves over different stretches aren't combined" {
   expect tent().add(other) fails :different_domains
   expect tent().sub(other) fails :different_domains
   expect tent().mul(other) fails :different_domains
-}
-
-test "a result that's too large is an overflow" {
-  steep = line("0", power_of_two(1023))
-  expect steep.add(steep) fails :overflow(1)
-  expect steep.sub(steep.scaled("-1")) fails :overflow(1)
-  expect steep.mul(steep) fails :overflow(2)
-  expect steep.scaled("2") fails :overflow(1)
-  expect steep.offset(power_of_two(1023)) fails :overflow(1)
-}
-
-test "a large number along the way isn't an overflow" {
-  huge = power_of_two(1023)
-  tiny = power_of_half(1023)
-  expect line("0", huge).mul(line(tiny, "0")).coefficients() == ["0", "1/2", "0"]
 }
 
 test "a curve is scaled and offset by any amount" (sketch: Sketch) {

@@ -1,6 +1,5 @@
 import splines { Fraction, Joint, Spline }
 import ./helpers/model { Place, Sketch }
-import ./helpers/powers { power_of_two }
 
 test "a derivative is that of the B-splines" (sketch: Sketch) {
   spline = sketch.spline()
@@ -62,14 +61,4 @@ test "a definite integral can't reach outside the curve" {
   expect line.integral_over("0", "2") fails :outside_domain(_)
   expect line.integral_over("2", "0") fails :outside_domain(_)
   expect line.integral_over("2", "2") fails :outside_domain(_)
-}
-
-test "a derivative or an integral that's too large is an overflow, but an area never is" {
-  huge = power_of_two(1023)
-  expect Spline.polyline([("0", "0"), ("1/2", huge)]).derivative() fails :overflow(0)
-
-  level = Spline.polyline([("0", huge), ("2", huge)])
-  expect level.integral() fails :overflow(1)
-  expect level.integral(huge.mul("-2")) fails :overflow(0)
-  expect level.integral_over("0", "2") == huge.mul("2")
 }

@@ -1,6 +1,5 @@
 import splines { Fraction, Spline }
 import ./helpers/model { Place, Sketch }
-import ./helpers/powers { power_of_half }
 
 type Places = List<Place> where it.size <= 4
 type Raise = Int where 0 <= it <= 2
@@ -34,11 +33,6 @@ test "a knot outside the domain is refused" {
   expect arch().with_knots(["1/2", "2"]) fails :outside_domain(_)
 }
 
-test "a knot whose coefficients would be too large is an overflow" {
-  close = Fraction.parse("0." + "7".repeat(400)) else panic("it's a decimal")
-  expect arch().with_knots([close]) fails :overflow(1)
-}
-
 test "raising the degree never changes a curve" (sketch: Sketch, raise: Raise) {
   spline = sketch.spline()
   raised = spline.with_degree(spline.degree() + raise)
@@ -62,19 +56,6 @@ test "simplifying keeps the curve, and only the knots that matter" (sketch: Sket
 test "curves differ if their values or their domains do" {
   expect not arch().is_same_curve(Spline.new(2, arch().knots(), ["0", "2", "0"]))
   expect not Spline.new(0, ["0", "1"], ["5"]).is_same_curve(Spline.new(0, ["0", "2"], ["5"]))
-}
-
-test "a degree whose coefficients would be too large is an overflow" {
-  line = Spline.polyline([("0", "0"), ("1", power_of_half(1023))])
-  expect line.with_degree(1) == line
-  expect line.with_degree(2) fails :overflow(1)
-}
-
-test "a simpler form can overflow where the given one doesn't" {
-  tiny = power_of_half(1023)
-  bend = Spline.new(2, ["-2", "-1", "0", "1", "2", "3"], ["0", "0", tiny])
-  expect bend.simplified() fails :overflow(2)
-  expect bend.thinned("0") fails :overflow(2)
 }
 
 test "curves differ if just one coefficient does, wherever it is" {

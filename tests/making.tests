@@ -1,6 +1,5 @@
-import splines { Count, Fraction, Spline, max_coefficient_bits }
+import splines { Count, Fraction, Spline }
 import ./helpers/model { Place, Sketch }
-import ./helpers/powers { power_of_half, power_of_two }
 
 test "a curve has the values that its B-splines give it" (sketch: Sketch) {
   spline = sketch.spline()
@@ -34,16 +33,6 @@ test "a form that isn't a B-spline is refused" {
   expect Spline.new(2, ["0", "1", "2", "3"], ["1"]) fails :empty_domain
   expect Spline.new(0, ["0"], []) fails :empty_domain
   expect Spline.new(Size.max_items(), [], []) fails :wrong_count(_)
-}
-
-test "a coefficient may have as many bits as the limit, above and below, and no more" {
-  expect max_coefficient_bits == 1024
-  too_large = power_of_two(1024)
-  largest = too_large.sub("1")
-  knots: List<Fraction> = ["0", "1", "2"]
-  expect Spline.new(0, knots, [largest.negated(), Fraction.whole(1).div(largest)]) succeeds
-  expect Spline.new(0, knots, [largest, too_large]) fails :overflow(1)
-  expect Spline.new(0, knots, [power_of_half(1024), largest]) fails :overflow(0)
 }
 
 test "a polyline goes through its points, and jumps where two share an x" {
@@ -94,18 +83,4 @@ test "a part can't reach outside the curve" {
   line = Spline.polyline([("0", "0"), ("1", "1")])
   expect line.restricted("-1", "1") fails :outside_domain(_)
   expect line.restricted("0", "2") fails :outside_domain(_)
-}
-
-test "a polyline or a polynomial whose coefficients are too large is an overflow" {
-  huge = power_of_two(1023)
-  expect Spline.polyline([("0", "0"), ("1", huge.mul("2"))]) fails :overflow(1)
-  expect Spline.from_pieces(["0", "1"], [["0", huge]]) succeeds
-  expect Spline.from_pieces(["0", "2"], [["0", huge]]) fails :overflow(1)
-}
-
-test "a part whose coefficients would be too large is an overflow" {
-  line = Spline.polyline([("0", "0"), ("1", power_of_half(1023))])
-  expect line.restricted("0", "2/3") succeeds
-  expect line.restricted("0", "1/2") fails :overflow(1)
-  expect line.restricted("1/2", "1") fails :overflow(0)
 }

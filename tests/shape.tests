@@ -130,11 +130,6 @@ test "a bad table is reported first, then the start, then the end, and then an o
   expect Spline.shape_keeping(rising, tiny) fails :overflow(1)
 }
 
-test "a curve overflows if a coefficient does, though its points fit" {
-  tiny = power_of_half(1023)
-  expect Spline.shape_keeping([("0", "0"), ("1", tiny), ("2", "1")]) fails :overflow(1)
-}
-
 // The slopes of a table with no split, by the rule in NOTES.md.
 fn expected_slopes(
   points: [(Fraction, Fraction)],

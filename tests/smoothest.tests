@@ -1,7 +1,7 @@
 import splines { Fraction, Joint, Spline }
 import ./helpers/model
 import ./helpers/powers { power_of_half }
-import ./helpers/tables { Side }
+import ./helpers/tables { Side, uneven }
 
 type Slope = Int where -4 <= it <= 4
 type Choice = Int where 0 <= it <= 3
@@ -19,13 +19,6 @@ fn power_of_ten(exponent: Exponent) -> Fraction {
 fn waypoints() -> List<(Fraction, Fraction)> { [("0", "0"), ("1", "1"), ("3", "2")] }
 
 fn slope_of(slope: Slope?) -> Fraction? { slope.map(top => Fraction.new(top, 7)) }
-
-// Points about 1 apart, with six decimals in x.
-fn uneven(count: Int) -> List<(Fraction, Fraction)> {
-  List.filled_by(count, i => {
-    (Fraction.new(i * 1_000_000 + i * i * i % 499_979, 1_000_000), Fraction.new(i * i % 1009, 1000))
-  })
-}
 
 // Says whether one end of a side has its point's value, and the slope that's given or else no bend.
 fn ends_well(curve: Spline, side: [(Fraction, Fraction)], i: Int, given: Fraction?) -> Bool {
@@ -101,10 +94,6 @@ test "a negative tolerance is refused" {
 
 test "a negative tolerance is reported before a bad table" {
   expect Spline.smoothest([], "-1") fails :negative_tolerance
-}
-
-test "the exact curve through 200 uneven points overflows" {
-  expect Spline.smoothest(uneven(200), "0", start_slope: "0", end_slope: "0") fails :overflow(_)
 }
 
 test "with a tolerance, the curve through 200 uneven points fits" {
@@ -192,10 +181,6 @@ test "a rounded curve is near the exact one everywhere, on any scale" (
   for error in rounded.sub(exact).coefficients() {
     expect error.abs().is_at_most(tolerance.div("100"))
   }
-}
-
-test "the exact curve through 2,000 uneven points overflows without a long wait" {
-  expect Spline.smoothest(uneven(2000), "0") fails :overflow(1)
 }
 
 test "the exact curve through 2,000 uneven points on a cubic is that cubic" {

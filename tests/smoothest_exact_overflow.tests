@@ -3,7 +3,7 @@
 
 import splines { Fraction, Spline }
 import ./helpers/powers { power_of_half, power_of_two }
-import ./helpers/tables { Side }
+import ./helpers/tables { Side, uneven }
 
 type Small = Int where -2 <= it <= 2
 type Gap = Int where 1 <= it <= 3
@@ -89,4 +89,12 @@ test "a parabola that fits is returned, though it would overflow as a cubic" {
   parabola = Spline.smoothest(points, "0", start_slope: "0", end_slope: tiny.mul("2")).spline
   expect parabola.degree() == 2 and parabola.coefficients() == ["0", "0", tiny]
   expect Spline.smoothest(points, "0", start_slope: "0") fails :overflow(2)
+}
+
+test "the exact curve through 200 uneven points overflows" {
+  expect Spline.smoothest(uneven(200), "0", start_slope: "0", end_slope: "0") fails :overflow(_)
+}
+
+test "the exact curve through 2,000 uneven points overflows without a long wait" {
+  expect Spline.smoothest(uneven(2000), "0") fails :overflow(1)
 }

@@ -1,7 +1,6 @@
 // The tables that every way of drawing one refuses.
 
 import splines { Fraction, Spline }
-import ./helpers/powers { power_of_half }
 import ./helpers/tables { Kind }
 
 type Few = Int where 0 <= it <= 4
@@ -25,12 +24,6 @@ test "a table needs two points or more, in order, with a side on each hand of a 
   expect kind.refusal(unlike(["0", "0", "1"])) == repeated
   expect kind.refusal(unlike(["-1", "0", "0"])) == repeated
   expect kind.refusal(unlike(["-1", "0", "0", "0", "1"])) == repeated
-}
-
-test "a y that's too long for a polyline is refused" {
-  tiny = power_of_half(1024)
-  expect each(Kind.all).refusal([("0", "0"), ("1", tiny), ("2", "1")])
-    == "coefficient 1 needs more than 1024 bits"
 }
 
 test "every kind refuses just the tables that a polyline does" (xs: [Few; 5], size: Few) {

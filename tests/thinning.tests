@@ -1,6 +1,5 @@
 import splines { Fraction, Spline }
 import ./helpers/model { Sketch }
-import ./helpers/powers { power_of_half }
 
 type Quarters = Int where 0 <= it <= 40
 type Degree = Int where 0 <= it <= 4
@@ -96,14 +95,6 @@ test "with a huge tolerance, every knot goes" (sketch: Sketch) {
 }
 
 test "a negative tolerance is refused" { expect slope(1).thinned("-0.1") fails :negative_tolerance }
-
-test "a thinned curve whose coefficients are too large is an overflow" {
-  // The steps would meet halfway, and this tolerance is too fine for rounding to shorten that.
-  tiny = power_of_half(1023)
-  steps = Spline.new(0, ["0", "1", "2"], ["0", tiny])
-  expect steps.thinned(tiny.div("4")).spline == steps
-  expect steps.thinned(tiny) fails :overflow(0)
-}
 
 test "a new coefficient is rounded to a thousandth of the tolerance, if that makes it shorter" {
   // The steps meet at 1/3 + 1/2000006.

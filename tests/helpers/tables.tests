@@ -45,6 +45,13 @@ pub fn derivative(spline: Spline, order: Int, side: [(Fraction, Fraction)], i: I
   model.derivative(spline, order, side[i].0, from_left: i == side.size - 1)
 }
 
+// Points about 1 apart, with six decimals in x.
+pub fn uneven(count: Int) -> List<(Fraction, Fraction)> {
+  List.filled_by(count, i => {
+    (Fraction.new(i * 1_000_000 + i * i * i % 499_979, 1_000_000), Fraction.new(i * i % 1009, 1000))
+  })
+}
+
 pub fn level(xs: [Fraction]) -> List<(Fraction, Fraction)> { xs.map(x => (x, Fraction.whole(0))) }
 
 pub type Kind = polyline | shape_keeping | smoothest | rounded
