@@ -108,6 +108,7 @@ fn draw(table: Table, slopes: [Fraction]) -> Piecewise {
   points = table.points[..]
   var pieces = List<Piece>()
   for i in 1..points.size {
+    // Each stretch so far has its piece, and those meet without a corner except at a split.
     invariant is_drawn(pieces, points, i)
     invariant if i > 1 {
       pieces.size > 0 and has_slope(pieces[0].polynomial, points[0], slopes[0])

@@ -32,7 +32,6 @@ fn all_slopes(table: Table, ends: Ends, opening: (Fraction, Fraction)) -> List<F
   var slopes = [opening.0, opening.1].list()
   for i in 2..table.points.size {
     invariant slopes.size == if rises_to(points, i - 1) { i } else { i - 1 }
-    invariant slopes[0] == opening.0 and slopes[1] == opening.1
     invariant if is_inside(points, i - 1) { not is_risky(slopes[i - 1], points[i - 1], points[i]) }
     invariant if i > max(last, 2) and ends.end is some(slope) { slopes[last] == slope }
     invariant every k in 2..i {

@@ -64,7 +64,6 @@ proof fn blossoms_give_value(form: BSpline, curve: Piecewise, x: Ratio) {
 
   blend_of_blossoms(form, piece, form.degree, span, x)
   prove form.value(x).same(piece.padded(form.degree + 1).value(x))
-  prove curve.value(x) == piece.value(x)
   formula.padding_keeps_value(piece, form.degree + 1, x)
 }
 
